@@ -1,0 +1,47 @@
+// A billing run: all the invoices that a sample is drawn from.
+import ./money { Amount, Money }
+import ./problem { problem }
+import ./rows
+
+pub data Invoice { id: Text, amount: Amount }
+
+// The amount without its sign. A large credit can be as wrong as a large bill.
+pub fn Invoice.magnitude(self) -> Amount {
+  if @amount < 0 { -@amount } else { @amount }
+}
+
+pub spec fn has_no_repeats(invoices: [Invoice]) -> Bool {
+  every j in 0..invoices.size {
+    every i in 0..j { invoices[i].id != invoices[j].id }
+  }
+}
+
+// The invoices are in order of their ids, so the order of a file's rows can't affect a sample.
+pub type Run { pub readonly invoices: List<Invoice>, pub readonly total_magnitude: Money }
+  claim has_no_repeats(@invoices)
+
+pub fn Run.new(take invoices: List<Invoice>) -> Run {
+  claim if succeeds { is_permutation(result.invoices, old invoices) }
+
+  if invoices.is_empty() { fail problem("there are no invoices") }
+  invoices.sort_by(invoice => invoice.id[..])
+  for at in 1..invoices.size {
+    id = invoices[at].id
+    if id == invoices[at - 1].id { fail problem("invoice {id} is listed twice") }
+  }
+
+  cents = Int.of(invoices.sum(invoice => i128(invoice.magnitude().units)))
+    else fail problem("the amounts are too large to add up")
+  Run { invoices, total_magnitude: Money.units(cents) }
+}
+
+// Reads CSV that has the columns `invoice` and `amount`.
+pub fn read_run(text: Str) -> Run {
+  var invoices = List<Invoice>()
+  rows.each_row(text, ["invoice", "amount"], row => {
+    if row.cells[0].is_empty() { fail problem("line {row.line}: the invoice has no id") }
+    invoices.push(Invoice { id: row.cells[0], amount: row.amount(1) })
+  })
+
+  Run(invoices)
+}

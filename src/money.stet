@@ -1,0 +1,20 @@
+// Exact amounts of money, in a currency with two decimal places.
+
+pub type Money = Decimal(2)
+
+// One invoice's amount, which is negative for a credit. It has at most 15 digits, since that's all
+// that a spreadsheet keeps.
+pub type Amount = Money where -9_999_999_999_999.99 <= it <= 9_999_999_999_999.99
+
+pub fn parse_amount(text: Str) -> Amount? {
+  // An exponent, as in 1.2E+11, is a sign that a spreadsheet has rounded the number.
+  if text.has('e') or text.has('E') { return none }
+  Amount.of(try Money.read(text))
+}
+
+pub fn format(money: Money) -> Text { money.text().with_commas() }
+
+expect parse_amount("12.5") == 12.50
+expect parse_amount("-0.01") == -0.01
+expect parse_amount(each("", "n/a", "1,200.00", "$5", "1.005", "1.2E+11", "10000000000000")) is none
+expect format(-1234567.8) == "-1,234,567.80"
