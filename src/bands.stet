@@ -1,0 +1,90 @@
+// Divides invoices into bands by amount.
+import ./billing { Invoice }
+import ./money { Amount, Money }
+
+// All the invoices of a run whose magnitudes lie from `smallest` to `largest`.
+pub data Band { smallest: Amount, largest: Amount, count: Size, total: Money }
+  where 0 <= smallest <= largest, count >= 1
+
+pub fn Band.holds(self, invoice: Invoice) -> Bool { @smallest <= invoice.magnitude() <= @largest }
+
+// The cents that the band's errors would add up to, if each were as large as its largest invoice.
+// Before anything is checked, this is the best guide to how much the band could be out by.
+pub fn Band.exposure(self) -> F64 { F64(@count) * F64(@largest.units) }
+
+// Returns one band for all of these magnitudes, or none if there are none.
+pub fn single(magnitudes: [Amount]) -> Band? {
+  Band {
+    smallest: try magnitudes.min(),
+    largest: try magnitudes.max(),
+    count: magnitudes.size,
+    total: magnitudes.sum(magnitude => Money(magnitude)),
+  }
+}
+
+// Returns at most `limit` bands, smallest first, that have the least exposure between them. That's
+// what the width of the bounds depends on.
+pub fn divide(take magnitudes: List<Amount>, limit: Size) -> List<Band> {
+  require limit >= 1
+
+  magnitudes.sort_by_int(magnitude => magnitude.units)
+  var cells = List<Band>()
+  for alike in magnitudes.chunks_by(leading_digits) {
+    cells.push(single(alike) else panic("a chunk isn't empty"))
+  }
+
+  best_grouping(cells, min(limit, cells.size))
+}
+
+// Bands are only cut where an amount's first two digits change, so there are few cuts to try.
+fn leading_digits(magnitude: Amount) -> Int {
+  var scale = 1
+  while magnitude.units / scale >= 100 { scale *= 10 }
+  magnitude.units / scale * scale
+}
+
+// Joins neighboring cells into `band_count` bands, by dynamic programming.
+fn best_grouping(cells: [Band], band_count: Size) -> List<Band> {
+  // After n passes, least[end] is the least exposure of cells[..end] in n bands, and the last of
+  // those bands begins at starts[n - 1][end].
+  var least = [0.0] + List.filled(cells.size, F64.infinity())
+  var starts = List<List<Size>>()
+  for _ in 0..band_count {
+    var next = List.filled(cells.size + 1, F64.infinity())
+    var last_starts = List.filled(cells.size + 1, Size(0))
+    for end in 1..=cells.size {
+      var band = cells[end - 1]
+      for start in reverse 0..end {
+        if start < end - 1 { band = join(cells[start], band) }
+        exposure = least[start] + band.exposure()
+        if exposure < next[end] {
+          next[end] = exposure
+          last_starts[end] = start
+        }
+      }
+    }
+
+    least = next
+    starts.push(last_starts)
+  }
+
+  var bands = List<Band>(), end = cells.size
+  for last_starts in reverse starts {
+    start = last_starts[end]
+    var band = cells[start]
+    for cell in cells[start + 1..end] { band = join(band, cell) }
+    bands.push(band)
+    end = start
+  }
+
+  bands.reversed()
+}
+
+fn join(lower: Band, upper: Band) -> Band {
+  Band {
+    smallest: lower.smallest,
+    largest: upper.largest,
+    count: lower.count + upper.count,
+    total: lower.total + upper.total,
+  }
+}
