@@ -1,9 +1,10 @@
 // Shares a sample among bands so that the estimate of the total error varies least.
 
 // A band's need for invoices. Checking n of them leaves a variance of weight² / n, less a constant.
-pub data Demand { weight: F64, least: Size, most: Size } where least <= most
+// `least` and `most` limit what it gets on top of those that are already drawn.
+pub data Demand { weight: F64, drawn: Size = 0, least: Size, most: Size } where least <= most
 
-// Returns how many invoices each band gets, or none if their limits can't add up to `size`.
+// Returns how many more invoices each band gets, or none if their limits can't add up to `size`.
 //
 // This is Neyman's allocation in whole numbers: each invoice in turn goes to the band where it
 // takes most off the variance, which is optimal and leaves nothing to round (Wright, 2012).
@@ -46,7 +47,7 @@ fn neediest(demands: [Demand], shares: [Size]) -> Size? {
   var best: Size? = none, best_gain = 0.0
   for at, demand in demands {
     if shares[at] >= demand.most { continue }
-    gain = gain_from_one_more(demand.weight, shares[at])
+    gain = gain_from_one_more(demand.weight, demand.drawn + shares[at])
     if best is none or gain > best_gain {
       best = at
       best_gain = gain
@@ -56,6 +57,6 @@ fn neediest(demands: [Demand], shares: [Size]) -> Size? {
   best
 }
 
-fn gain_from_one_more(weight: F64, share: Size) -> F64 {
-  if share == 0 { F64.infinity() } else { weight * weight / (F64(share) * F64(share + 1)) }
+fn gain_from_one_more(weight: F64, drawn: Int) -> F64 {
+  if drawn == 0 { F64.infinity() } else { weight * weight / (F64(drawn) * F64(drawn + 1)) }
 }

@@ -15,6 +15,10 @@ test "a band with no weight gets its least, until the others are full" {
 
 expect allocate([demand(1.0, most: 5), demand(1.0, most: 5)], each(3, 11)) is none
 
+test "invoices that are already drawn count toward a band's share" {
+  expect allocate([Demand { ..demand(1.0), drawn: 20 }, demand(1.0)], 30) == [5, 25]
+}
+
 type Room = Int where 2 <= it <= 12
 
 test "no other allocation has less variance" (bands: [(u8, Room); 3], extra: u8) {

@@ -12,6 +12,12 @@ pub fn Band.holds(self, invoice: Invoice) -> Bool { @smallest <= invoice.magnitu
 // Before anything is checked, this is the best guide to how much the band could be out by.
 pub fn Band.exposure(self) -> F64 { F64(@count) * F64(@largest.units) }
 
+// Returns the position of the band that holds an invoice, among bands that are in order.
+pub fn position(bands: [Band], invoice: Invoice) -> Size? {
+  at = bands.partition_point(band => band.largest < invoice.magnitude())
+  if at < bands.size and bands[at].holds(invoice) { at } else { none }
+}
+
 // Returns one band for all of these magnitudes, or none if there are none.
 pub fn single(magnitudes: [Amount]) -> Band? {
   Band {

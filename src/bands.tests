@@ -18,6 +18,7 @@ test "each invoice is in exactly one band" (cents: List<i32>, limit: Limit) {
   bands = divide(invoices.map(invoice => invoice.magnitude()), limit)
   expect bands.size <= limit
   expect invoices.all(invoice => bands.count(band => band.holds(invoice)) == 1)
+  expect invoices.all(invoice => position(bands, invoice) is some(at) and bands[at].holds(invoice))
   for band in bands {
     members = invoices.filter(invoice => band.holds(invoice))
     expect single(members.map(invoice => invoice.magnitude())) == band
