@@ -1,5 +1,4 @@
 import random
-import ./money { Amount }
 
 // Six invoices of 10.00, and then four of 100.00.
 fn small_run() -> Run {

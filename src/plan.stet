@@ -1,0 +1,78 @@
+// The plan of an audit: its terms, its bands and the invoices that have been drawn.
+import random
+import ./bands { Band }
+import ./billing { Invoice, Run, has_no_repeats }
+import ./money { Amount, Money }
+import ./problem { problem }
+import ./sampling
+
+pub type Tolerance = Amount where it >= 0, "can't be negative"
+pub type Threshold = Money where it > 0, "must be above 0"
+pub type Percent = Decimal(2)
+pub type Confidence = Percent where 50 <= it < 100, "must be at least 50 and below 100"
+pub type Positive = Size where it >= 1, "must be at least 1"
+
+// What's settled before anything is checked, so that the findings can't influence it.
+pub data Terms { seed: Int, tolerance: Tolerance, confidence: Confidence }
+
+// What the user asks of the first draw. Each none is worked out from the run.
+pub data Request { size: Positive, very_large: Threshold? = none, band_limit: Positive? = none }
+
+pub data Plan {
+  terms: Terms,
+  very_large: Threshold,  // Every invoice of at least this magnitude is drawn.
+  bands: List<Band>,      // The very large invoices, if there are any, are the last band.
+  rounds: Positive,
+  drawn: List<Invoice>,
+}
+
+pub spec fn Plan.is_sample_of(self, run: Run) -> Bool {
+  has_no_repeats(@drawn)
+    and (every invoice in @drawn { run.invoices.has(invoice) })
+    and every invoice in run.invoices {
+      if invoice.amount >= @very_large or invoice.amount <= -@very_large { @drawn.has(invoice) }
+    }
+}
+
+pub fn draw(run: Run, terms: Terms, request: Request) -> Plan {
+  claim if succeeds {
+    result.drawn.size == request.size and result.is_sample_of(run)
+  }
+
+  claim if succeeds and request.very_large is some(chosen) { result.very_large == chosen }
+
+  size = request.size
+  check_size(run, size)
+  very_large = request.very_large else default_threshold(run, size)
+  certain = run.invoices.filter(invoice => invoice.magnitude() >= very_large)
+  others = run.invoices.map(invoice => invoice.magnitude()).filter(amount => amount < very_large)
+  ordinary = bands.divide(others, request.band_limit else default_band_limit(size - certain.size))
+  var all_bands = ordinary
+  if bands.single(certain.map(invoice => invoice.magnitude())) is some(top) { all_bands.push(top) }
+
+  var rng = random.stream(terms.seed, 1)
+  drawn = sampling.top_up(run, all_bands, certain, size, edit rng) else {
+    needed = ordinary.sum(band => sampling.least_sample(band))
+    fail problem(
+      "a sample of {size} is too small: the very large invoices take {certain.size}, "
+        + "and the other bands need at least {needed}"
+    )
+  }
+
+  Plan { terms, very_large, bands: all_bands, rounds: 1, drawn }
+}
+
+fn check_size(run: Run, size: Size) {
+  count = run.invoices.size
+  if size > count {
+    fail problem("can't draw {size} from a run of {count.with_noun("invoice")}")
+  }
+}
+
+// An invoice is very large if it's worth one place in the sample by itself.
+fn default_threshold(run: Run, size: Positive) -> Threshold {
+  Money.units(max(run.total_magnitude.units.ceil_div(size), 1))
+}
+
+// More than ten bands gain little, and so does a band with only a few places in the sample.
+fn default_band_limit(places: Int) -> Positive { (places / 10).clamp(1, 10) }

@@ -1,0 +1,60 @@
+import ./problem { Problem }
+import ./samples { phone_bills, run_of, terms }
+
+test "very large bills and credits are always drawn, and one at the threshold is very large" {
+  run = run_of([10, 11, 12, 13, 499.99, 500, -700, 14])
+  plan = draw(run, Terms { ..terms, seed: each(0..10) }, Request { size: 4, very_large: 500 })
+  expect plan.drawn[..2].map(invoice => invoice.id) == ["N00005", "N00006"]
+  expect plan.bands.last() == Band { smallest: 500, largest: 700, count: 2, total: 1200 }
+}
+
+test "by default, an invoice is very large if it's the total over the sample size" {
+  plan = draw(run_of([10, 10, 10, 10, 60]), terms, Request { size: 3 })
+  expect plan.very_large == 33.34
+}
+
+test "the seed decides the sample, and the order of the rows doesn't" {
+  run = phone_bills(2000)
+  request = Request { size: 120 }
+  plan = draw(run, terms, request)
+  expect plan.bands.count(band => band.largest < plan.very_large) == 10
+  expect draw(Run(run.invoices.reversed()), terms, request) == plan
+  expect draw(run, Terms { ..terms, seed: 8 }, request).drawn != plan.drawn
+}
+
+test "refuses a size that can't be drawn" {
+  run = run_of([1, 2, 3, 40, 50, 60, 700])
+  expect draw(run, terms, Request { size: 8 }) fails Problem {
+    message: "can't draw 8 from a run of 7 invoices",
+  }
+
+  expect draw(run, terms, Request { size: 4, band_limit: 2 }) fails Problem {
+    message: "a sample of 4 is too small: the very large invoices take 1, and the other bands need at least 4",
+  }
+}
+
+test "any run can be drawn in full" {
+  run = run_of(each([0], [0, 0, 0], [5, 5, 5], [-1, 0, 9_999_999_999_999.99]))
+  plan = draw(run, terms, Request { size: run.invoices.size })
+  expect plan.drawn.sorted_by(invoice => invoice.id[..]) == run.invoices
+}
+
+test "the bands' shares add up to the size, or the size is too small" (
+  cents: List<i16>,
+  extra: u8,
+  seed: Int,
+) {
+  run = run_of([1] + cents.map(units => Amount(Money.units(units))))
+  size = 1 + Int(extra) % run.invoices.size
+  plan = draw(run, Terms { ..terms, seed }, Request { size }) catch _ {
+    // Fewer than two places were left for the ordinary invoices.
+    very_large = default_threshold(run, size)
+    expect run.invoices.count(invoice => invoice.magnitude() >= very_large) > size - 2
+    return
+  }
+
+  shares = plan.bands.map(band => plan.drawn.count(invoice => band.holds(invoice)))
+  expect shares.sum() == size
+  expect plan.bands.sum(band => band.count) == run.invoices.size
+  for at, band in plan.bands { expect min(band.count, 2) <= shares[at] <= band.count }
+}

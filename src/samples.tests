@@ -1,0 +1,23 @@
+// Made-up billing runs, for the other modules' tests.
+import random
+import ./billing { Invoice, Run }
+import ./money { Amount, Money }
+import ./plan { Terms }
+
+pub const terms = Terms { seed: 7, tolerance: 1000, confidence: 95 }
+
+pub fn run_of(amounts: [Amount]) -> Run {
+  Run(List.filled_by(amounts.size, at => Invoice { id: "N{at.zero_pad(5)}", amount: amounts[at] }))
+}
+
+// Most bills are near 45.00, one in 50 is a business's and one in 200 is a credit.
+pub fn phone_bills(count: Size) -> Run {
+  var rng = random.new(1), amounts = List<Amount>()
+  for at in 0..count {
+    scale = if at % 50 == 0 { 20.0 } else if at % 200 == 1 { -1.0 } else { 1.0 }
+    cents = (4500.0 * scale * (0.6 * rng.normal()).exp()).round().to_int() else panic("it's small")
+    amounts.push(Money.units(cents))
+  }
+
+  run_of(amounts)
+}
