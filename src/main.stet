@@ -2,13 +2,31 @@ import cli
 import io
 import system
 import ./billing
-import ./money
+import ./folder { Folder }
+import ./plan { Confidence, Plan, Positive, Request, Terms, Threshold, Tolerance }
 import ./problem { Problem, problem }
+import ./report
 
 // Audits a billing run for overcharges, by a sample that's checked by hand.
-data Options { invoices: cli.File }
+type Command =
+  | draw(invoices: cli.File, audit: cli.File, DrawOptions)  // draw a sample into a new folder
 
-Options is cli.Cli { invoices as "INVOICES" }
+data DrawOptions {
+  size: Positive,               // how many invoices to draw
+  seed: Int,                    // the same seed draws the same sample
+  tolerance: Tolerance,         // the most overcharging that's acceptable across the run
+  confidence: Confidence = 95,  // how sure a verdict has to be
+  very_large: Threshold?,       // draw every invoice of this amount or more (default: total / size)
+  bands: Positive?,             // the most bands for the other invoices (default: up to 10)
+}
+
+Command is cli.Cli
+
+DrawOptions is cli.Cli {
+  tolerance as "--tolerance AMOUNT"
+  confidence as "--confidence PERCENT"
+  very_large as "--very-large AMOUNT"
+}
 
 const exit_error: u8 = 2
 
@@ -17,15 +35,40 @@ fn read_run(file: cli.File) -> billing.Run {
   billing.read_run(text) catch e { fail problem("{file.text()}: {e.message}") }
 }
 
-fn perform(options: Options) -> u8 {
-  run = read_run(options.invoices)
-  io.write_stdout("{run.invoices.size} invoices, {money.format(run.total_magnitude)}\n")
+fn folder_at(file: cli.File) -> Folder {
+  Folder { path: file.path(), name: file.text().trim_suffix("/") }
+}
+
+fn draw(invoices: cli.File, folder: Folder, options: DrawOptions) -> u8 {
+  terms = Terms { seed: options.seed, tolerance: options.tolerance, confidence: options.confidence }
+  request = Request {
+    size: options.size,
+    very_large: options.very_large,
+    band_limit: options.bands,
+  }
+
+  drawn = plan.draw(read_run(invoices), terms, request)
+  folder.start(drawn)
+  print_round(folder, drawn)
   0
 }
 
+fn print_round(folder: Folder, drawn: Plan) {
+  io.write_stdout(
+    "{report.describe_plan(drawn)}\n"
+      + "Enter each invoice's correct amount in {folder.sheet_name(drawn.rounds)}, even if it was billed correctly.\n"
+  )
+}
+
+fn perform(command: Command) -> u8 {
+  match command {
+    :draw(invoices, audit, options) => draw(invoices, folder_at(audit), options)
+  }
+}
+
 fn main() -> u8 {
-  options = cli.read<Options>("billing-audit") catch e { return cli.report(e) }
-  perform(options) catch e {
+  command = cli.read<Command>("billing-audit") catch e { return cli.report(e) }
+  perform(command) catch e {
     message = match e {
       Problem(problem) => problem.message
       io.Error(error) => "{error.unquoted()}"

@@ -1,4 +1,5 @@
 // The plan of an audit: its terms, its bands and the invoices that have been drawn.
+import json { Json }
 import random
 import ./bands { Band }
 import ./billing { Invoice, Run, has_no_repeats }
@@ -24,6 +25,14 @@ pub data Plan {
   bands: List<Band>,      // The very large invoices, if there are any, are the last band.
   rounds: Positive,
   drawn: List<Invoice>,
+}
+
+pub Plan is Json { is_saved = true }
+
+pub fn Plan.invoice_count(self) -> Int { @bands.sum(band => band.count) }
+
+pub fn Plan.drawn_from(self, band: Band) -> List<Invoice> {
+  @drawn.filter(invoice => band.holds(invoice))
 }
 
 pub spec fn Plan.is_sample_of(self, run: Run) -> Bool {

@@ -3,4 +3,4 @@
 set -eu
 
 printf 'invoice,amount\nA,1\nB,2\n' > run.csv
-"$PROGRAM" run.csv | grep -qF '2 invoices'
+"$PROGRAM" draw run.csv audit --size 2 --seed 1 --tolerance 1 | grep -qF '2 of 2 invoices'

@@ -1,0 +1,35 @@
+// An audit's folder, which holds plan.json and a worksheet for each round.
+import io
+import json
+import ./billing { Invoice }
+import ./plan { Plan }
+import ./problem { problem }
+import ./sheet
+
+pub data Folder { path: Path, name: Text }
+
+pub fn Folder.sheet_name(self, round: Int) -> Text { "{@name}/sheet-{round}.csv" }
+
+fn Folder.sheet_path(self, round: Int) -> Path { "{@path}/sheet-{round}.csv" }
+
+fn Folder.plan_path(self) -> Path { "{@path}/plan.json" }
+
+pub fn Folder.start(self, plan: Plan) {
+  io.make_folders(@path)
+  _lock = io.lock("{@path}/")
+  if io.exists(@plan_path()) { fail problem("{@name} already holds an audit") }
+  @save_round(plan, plan.drawn)
+}
+
+// A round exists once the plan counts it, so the plan is saved last. A sheet is never replaced,
+// since it may hold someone's work, but one that an interrupted run left is reused.
+fn Folder.save_round(self, plan: Plan, new_invoices: [Invoice]) {
+  path = @sheet_path(plan.rounds)
+  text = sheet.blank_sheet(new_invoices)
+  io.save_new(path, text) catch io.Error { reason: :exists, .. } {
+    if io.read(path) != text.bytes { fail problem("{@sheet_name(plan.rounds)} is in the way") }
+    io.sync_parent(path)
+  }
+
+  io.save(@plan_path(), "{json.pretty(json.encode(plan))}\n")
+}
