@@ -30,7 +30,7 @@ pub fn single(magnitudes: [Amount]) -> Band? {
 
 // Returns at most `limit` bands, smallest first, that have the least exposure between them. That's
 // what the width of the bounds depends on.
-pub fn divide(take magnitudes: List<Amount>, limit: Size) -> List<Band> {
+pub fn divide(take magnitudes: List<Amount>, limit: Int) -> List<Band> {
   require limit >= 1
 
   magnitudes.sort_by_int(magnitude => magnitude.units)

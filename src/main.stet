@@ -15,7 +15,7 @@ data DrawOptions {
   size: Positive,               // how many invoices to draw
   seed: Int,                    // the same seed draws the same sample
   tolerance: Tolerance,         // the most overcharging that's acceptable across the run
-  confidence: Confidence = 95,  // how sure a verdict has to be
+  confidence: Confidence = 95,  // how sure a verdict has to be, from 50 to 99.99
   very_large: Threshold?,       // draw every invoice of this amount or more (default: total / size)
   bands: Positive?,             // the most bands for the other invoices (default: up to 10)
 }

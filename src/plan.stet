@@ -3,15 +3,15 @@ import json { Json }
 import random
 import ./bands { Band }
 import ./billing { Invoice, Run, has_no_repeats }
-import ./money { Amount, Money }
+import ./money { Money }
 import ./problem { problem }
 import ./sampling
 
-pub type Tolerance = Amount where it >= 0, "can't be negative"
+pub type Tolerance = Money where it >= 0, "can't be negative"
 pub type Threshold = Money where it > 0, "must be above 0"
 pub type Percent = Decimal(2)
 pub type Confidence = Percent where 50 <= it < 100, "must be at least 50 and below 100"
-pub type Positive = Size where it >= 1, "must be at least 1"
+pub type Positive = Int where it >= 1, "must be at least 1"
 
 // What's settled before anything is checked, so that the findings can't influence it.
 pub data Terms { seed: Int, tolerance: Tolerance, confidence: Confidence }
@@ -71,7 +71,7 @@ pub fn draw(run: Run, terms: Terms, request: Request) -> Plan {
   Plan { terms, very_large, bands: all_bands, rounds: 1, drawn }
 }
 
-fn check_size(run: Run, size: Size) {
+fn check_size(run: Run, size: Positive) {
   count = run.invoices.size
   if size > count {
     fail problem("can't draw {size} from a run of {count.with_noun("invoice")}")

@@ -44,7 +44,7 @@ test "the bands' shares add up to the size, or the size is too small" (
   extra: u8,
   seed: Int,
 ) {
-  run = run_of([1] + cents.map(units => Amount(Money.units(units))))
+  run = run_of([1] + cents.map(units => money.Amount(Money.units(units))))
   size = 1 + Int(extra) % run.invoices.size
   plan = draw(run, Terms { ..terms, seed }, Request { size }) catch _ {
     // Fewer than two places were left for the ordinary invoices.
