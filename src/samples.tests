@@ -1,8 +1,10 @@
 // Made-up billing runs, for the other modules' tests.
 import random
+import ./bands { Band }
 import ./billing { Invoice, Run }
 import ./money { Amount, Money }
 import ./plan { Terms }
+import ./strata { Check, Stratum }
 
 pub const terms = Terms { seed: 7, tolerance: 1000, confidence: 95 }
 
@@ -20,4 +22,16 @@ pub fn phone_bills(count: Size) -> Run {
   }
 
   run_of(amounts)
+}
+
+// A band of `count` invoices, with a sample that's given as pairs of billed and correct amounts.
+pub fn stratum(count: Size, largest: Amount, total: Money, pairs: [(Amount, Amount)]) -> Stratum {
+  Stratum {
+    band: Band { smallest: 0, largest, count, total },
+    drawn: pairs.size,
+    checks: pairs.map(((amount, correct)) => Check {
+      invoice: Invoice { id: "", amount },
+      correct,
+    }),
+  }
 }

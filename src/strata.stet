@@ -1,0 +1,29 @@
+// What the checking found in each band.
+import ./bands { Band }
+import ./billing { Invoice }
+import ./money { Amount }
+
+// An invoice that someone has checked, and the amount that it should have had.
+pub data Check { invoice: Invoice, correct: Amount }
+
+// In `net`, an undercharge counts against the overcharges. In the others, it can't.
+pub type Measure = overcharge | undercharge | net
+
+// Returns the error in cents.
+pub fn Check.error(self, measure: Measure) -> Int {
+  excess = @invoice.amount.units - @correct.units
+  match measure {
+    :overcharge => max(excess, 0)
+    :undercharge => max(-excess, 0)
+    :net => excess
+  }
+}
+
+// `drawn` of the band's invoices are in the sample. Those that are unchecked aren't in `checks`.
+pub data Stratum { band: Band, drawn: Size, checks: List<Check> }
+  where checks.size <= drawn, 1 <= drawn <= band.count
+
+pub fn Stratum.is_drawn_in_full(self) -> Bool { @drawn == @band.count }
+
+// How many of the band's invoices each drawn one stands for.
+pub fn Stratum.weight(self) -> F64 { F64(@band.count) / F64(@drawn) }
