@@ -1,0 +1,92 @@
+// Bounds on a total of errors that still hold when errors are rare, or none is found.
+//
+// They're Stringer's bounds, as auditors use them. The number of errors that a sample finds is
+// close to a Poisson count, so each further error raises the limits by a known step. The largest
+// errors are given the first steps, and the upper bound adds the largest error that could be
+// hiding.
+import ./distributions { Tail }
+import ./strata { Measure, Stratum }
+
+// What one band's sample says about its errors, which are never negative. No error among the
+// invoices that weren't drawn is taken to be above `cap`.
+pub data Evidence { count: Size, drawn: Size, errors: List<Size>, cap: Size }
+  where 1 <= drawn <= count
+
+pub data Range { low: i128, high: i128 }
+
+// The evidence on the errors' total, in cents.
+pub fn amounts(stratum: Stratum, direction: Measure) -> Evidence {
+  require direction is not :net
+
+  errors = stratum.checks.map(check => Size(check.error(direction))).filter(cents => cents > 0)
+  cap = max(stratum.band.largest.units, errors.max() else 0)
+  Evidence { count: stratum.band.count, drawn: stratum.drawn, errors, cap }
+}
+
+// The evidence on how many invoices have an error.
+pub fn Evidence.counted(self) -> Evidence {
+  Evidence { ..self, errors: List.filled(@errors.size, 1), cap: 1 }
+}
+
+pub fn found(evidence: [Evidence]) -> i128 {
+  evidence.sum(band => band.errors.sum(error => i128(error)))
+}
+
+// Each bound is wrong with a chance of at most `tail`. If some drawn invoices are unchecked, `low`
+// holds whatever they turn out to be, but `high` means nothing.
+pub fn range(evidence: [Evidence], tail: Tail) -> Range {
+  claim found(evidence) <= result.low <= result.high
+  claim if evidence.all(band => band.drawn == band.count) { result.high == found(evidence) }
+
+  // While one invoice is unseen, a sample can't rule out that it's wrong.
+  claim every band in evidence {
+    if band.drawn < band.count { result.high >= found(evidence) + band.cap }
+  }
+
+  certain = found(evidence)
+  var one_more = certain, worst = certain
+  for band in evidence {
+    if band.drawn == band.count { continue }
+    one_more = max(one_more, certain + band.cap)
+    worst += i128(band.count - band.drawn) * band.cap
+  }
+
+  // The statistics don't know what's certain or impossible, which matters in a small run.
+  (lower, upper) = stringer(evidence, tail)
+  low = whole(lower.floor()).clamp(certain, worst)
+  Range { low, high: whole(upper.ceil()).clamp(max(low, one_more), worst) }
+}
+
+fn stringer(evidence: [Evidence], tail: Tail) -> (F64, F64) {
+  var exact = 0.0, hidden = 0.0, projected = List<F64>()
+  for band in evidence {
+    if band.drawn == band.count {
+      for error in band.errors { exact += F64(error) }
+      continue
+    }
+
+    weight = F64(band.count) / F64(band.drawn)
+    hidden = max(hidden, weight * F64(band.cap))
+    for error in band.errors { projected.push(weight * F64(error)) }
+  }
+
+  projected.sort_by(error => -error)
+  var seen = 0.0, lower_limit = 0.0, upper_limit = distributions.poisson_upper(0.0, tail)
+  var lower = exact, upper = exact + hidden * upper_limit
+  for error in projected {
+    seen += 1
+    next_lower = distributions.poisson_lower(seen, tail)
+    next_upper = distributions.poisson_upper(seen, tail)
+    lower += error * (next_lower - lower_limit)
+    upper += error * (next_upper - upper_limit)
+    lower_limit = next_lower
+    upper_limit = next_upper
+  }
+
+  (lower, upper)
+}
+
+// A projection can be too large for an Int, and only text converts a float to an i128.
+pub fn whole(value: F64) -> i128 {
+  i128.parse(value.to_fixed(0)) catch _ { panic("a projection is finite, and below 2^127") }
+}
