@@ -5,7 +5,7 @@
 // errors are given the first steps, and the upper bound adds the largest error that could be
 // hiding.
 import ./distributions { Tail }
-import ./strata { Measure, Stratum }
+import ./strata { Measure, Stratum, overcharges_in }
 
 // What one band's sample says about its errors, which are never negative. No error among the
 // invoices that weren't drawn is taken to be above `cap`.
@@ -15,8 +15,20 @@ pub data Evidence { count: Size, drawn: Size, errors: List<Size>, cap: Size }
 pub data Range { low: i128, high: i128 }
 
 // The evidence on the errors' total, in cents.
-pub fn amounts(stratum: Stratum, direction: Measure) -> Evidence {
+pub fn gather(strata: [Stratum], direction: Measure) -> List<Evidence> {
+  claim if direction is :overcharge {
+    found(result) == strata.sum(stratum => overcharges_in(stratum.checks))
+  }
+
+  claim result.any(band => band.drawn < band.count)
+    == strata.any(stratum => stratum.drawn < stratum.band.count)
+
+  strata.map(stratum => amounts(stratum, direction))
+}
+
+fn amounts(stratum: Stratum, direction: Measure) -> Evidence {
   require direction is not :net
+  claim if direction is :overcharge { result.errors.sum() == overcharges_in(stratum.checks) }
 
   errors = stratum.checks.map(check => Size(check.error(direction))).filter(cents => cents > 0)
   cap = max(stratum.band.largest.units, errors.max() else 0)

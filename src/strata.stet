@@ -19,6 +19,10 @@ pub fn Check.error(self, measure: Measure) -> Int {
   }
 }
 
+pub spec fn overcharges_in(checks: [Check]) -> Int {
+  checks.sum(check => max(check.invoice.amount.units - check.correct.units, 0))
+}
+
 // `drawn` of the band's invoices are in the sample. Those that are unchecked aren't in `checks`.
 pub data Stratum { band: Band, drawn: Size, checks: List<Check> }
   where checks.size <= drawn, 1 <= drawn <= band.count

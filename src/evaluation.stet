@@ -1,0 +1,157 @@
+// Turns the corrected amounts into findings about the whole run.
+import ./bands
+import ./billing { Invoice }
+import ./bounds { Evidence, Range }
+import ./distributions { Tail }
+import ./estimates { Estimate }
+import ./money { Amount }
+import ./plan { Plan }
+import ./strata { Check, Measure, Stratum, overcharges_in }
+import ./verdict { Verdict }
+
+// The correct amount of each invoice that has been checked, by its id.
+pub type Corrections = Map<Text, Amount>
+
+// What can be said of overcharges, or of undercharges, however few invoices have been checked.
+pub data Found { count: Int, cents: i128, run_at_least: i128 }
+
+pub data Estimates { difference: Estimate, ratio: Estimate? }
+
+// What can only be said once every drawn invoice has been checked.
+pub data Projection { estimates: Estimates, cents: Range, likely_invoices: F64, invoices: Range }
+
+pub data Projections { overcharges: Projection, undercharges: Projection, net: Estimates }
+
+pub data Evaluation {
+  strata: List<Stratum>,
+  tail: Tail,
+  unchecked: List<Invoice>,
+  overcharges: Found,
+  undercharges: Found,
+  projections: Projections?,
+  verdict: Verdict,
+}
+
+pub fn evaluate(plan: Plan, corrections: Corrections) -> Evaluation {
+  // An unchecked invoice never counts as correct.
+  claim (result.projections is not none) == plan.drawn.all(invoice => corrections.has(invoice.id))
+  claim match result.projections {
+    some(projections) => {
+      (result.verdict is :accept)
+        == (projections.overcharges.cents.high <= plan.terms.tolerance.units)
+    }
+    none => result.verdict is :finish_checking | :reject
+  }
+
+  claim (result.verdict is :reject)
+    == (result.overcharges.run_at_least > plan.terms.tolerance.units)
+
+  // Undercharges never hide overcharges.
+  claim if overcharged(plan.drawn, corrections) > plan.terms.tolerance.units {
+    result.verdict is :reject
+  }
+
+  // A sample never shows that no invoice is wrong.
+  claim if plan.drawn.size < plan.bands.sum(band => band.count)
+      and result.projections is some(projections) {
+    projections.overcharges.invoices.high >= 1 and projections.undercharges.invoices.high >= 1
+  }
+
+  strata = stratify(plan, corrections)
+  tail = verdict.risk_for_round(plan.terms.confidence, plan.rounds)
+  unchecked = plan.drawn.filter(invoice => not corrections.has(invoice.id))
+  over = bounds.gather(strata, :overcharge)
+  under = bounds.gather(strata, :undercharge)
+  over_cents = bounds.range(over, tail)
+  under_cents = bounds.range(under, tail)
+  projections: Projections? = if unchecked.is_empty() {
+    Projections {
+      overcharges: project(strata, :overcharge, over, over_cents, tail),
+      undercharges: project(strata, :undercharge, under, under_cents, tail),
+      net: estimate(strata, :net, tail),
+    }
+  } else {
+    none
+  }
+
+  Evaluation {
+    strata,
+    tail,
+    unchecked,
+    overcharges: found(over, over_cents),
+    undercharges: found(under, under_cents),
+    projections,
+    verdict: verdict.decide(over_cents, plan.terms.tolerance, unchecked.is_empty()),
+  }
+}
+
+// The cents by which the checked invoices among these were overcharged.
+spec fn overcharged(invoices: [Invoice], corrections: Corrections) -> Int {
+  invoices.sum(invoice => match corrections.get(invoice.id) {
+    some(correct) if correct < invoice.amount => invoice.amount.units - correct.units
+    else => 0
+  })
+}
+
+fn stratify(plan: Plan, corrections: Corrections) -> List<Stratum> {
+  claim result.sum(stratum => overcharges_in(stratum.checks))
+    == overcharged(plan.drawn, corrections)
+  claim if plan.drawn.size < plan.bands.sum(band => band.count) {
+    result.any(stratum => stratum.drawn < stratum.band.count)
+  }
+
+  var drawn = List.filled(plan.bands.size, 0)
+  var checks = List.filled(plan.bands.size, List<Check>())
+  for at, invoice in plan.drawn {
+    invariant drawn.size == plan.bands.size and checks.size == plan.bands.size and drawn.sum() == at
+    invariant checks.sum(overcharges_in) == overcharged(plan.drawn[..at], corrections)
+
+    home = bands.position(plan.bands, invoice) else panic("a drawn invoice is in a band")
+    drawn[home] += 1
+    if corrections.get(invoice.id) is some(correct) {
+      checks[home].push(Check { invoice, correct })
+    }
+  }
+
+  strata = List.filled_by(plan.bands.size, at => {
+    Stratum { band: plan.bands[at], drawn: drawn[at], checks: checks[at] }
+  })
+
+  prove strata.map(stratum => stratum.checks) == checks
+  prove strata.map(stratum => stratum.band) == plan.bands
+  prove strata.map(stratum => Int(stratum.drawn)) == drawn
+  strata
+}
+
+fn found(evidence: [Evidence], cents: Range) -> Found {
+  Found {
+    count: evidence.sum(band => band.errors.size),
+    cents: bounds.found(evidence),
+    run_at_least: cents.low,
+  }
+}
+
+fn project(
+  strata: [Stratum],
+  direction: Measure,
+  evidence: [Evidence],
+  cents: Range,
+  tail: Tail,
+) -> Projection {
+  claim result.cents == cents
+  claim if evidence.any(band => band.drawn < band.count) { result.invoices.high >= 1 }
+
+  Projection {
+    estimates: estimate(strata, direction, tail),
+    cents,
+    likely_invoices: estimates.invoices_in_error(strata, direction),
+    invoices: bounds.range(evidence.map(band => band.counted()), tail),
+  }
+}
+
+fn estimate(strata: [Stratum], measure: Measure, tail: Tail) -> Estimates {
+  Estimates {
+    difference: estimates.difference(strata, measure, tail),
+    ratio: estimates.ratio(strata, measure, tail),
+  }
+}

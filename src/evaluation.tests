@@ -1,0 +1,95 @@
+import ./billing { Run }
+import ./money { Money }
+import ./plan { Request, Terms }
+import ./samples { phone_bills, run_of, terms }
+
+fn checked(audit: Plan, correct: fn(Invoice) -> Amount) -> Corrections {
+  Map.of(audit.drawn, invoice => (invoice.id, correct(invoice)))
+}
+
+fn audit_with_tolerance(tolerance: Money) -> Plan {
+  plan.draw(phone_bills(5000), Terms { ..terms, tolerance }, Request { size: 200 })
+}
+
+test "a clean sample is accepted only if it's large enough for the tolerance" {
+  (tolerance, expected) = each((Money(10_000), Verdict.accept), (Money(1000), Verdict.sample_more))
+  audit = audit_with_tolerance(tolerance)
+  expect evaluate(audit, checked(audit, invoice => invoice.amount)).verdict == expected
+}
+
+test "one unchecked invoice withholds the estimates and the acceptance" {
+  audit = audit_with_tolerance(1_000_000)
+  skipped = audit.drawn[each(0, 100, 199)]
+  var corrections = checked(audit, invoice => invoice.amount)
+  _ = corrections.swap_remove(skipped.id)
+  result = evaluate(audit, corrections)
+  expect result.verdict == :finish_checking and result.projections is none
+  expect result.unchecked == [skipped]
+}
+
+test "errors that cancel out still reject a run" {
+  audit = audit_with_tolerance(1000)
+  result = evaluate(
+    audit,
+    checked(
+      audit,
+      invoice => invoice.amount + if number(invoice) % 2 == 0 { Money(5) } else { Money(-5) },
+    ),
+  )
+  expect result.verdict == :reject
+  expect result.overcharges.count + result.undercharges.count == 200
+}
+
+test "a run that's checked in full has exact totals, and always gets a decision" (
+  pairs: [(i16, i16); 6],
+) {
+  run = run_of(pairs[..].map(pair => Amount(pair.0)))
+  audit = plan.draw(run, terms, Request { size: 6 })
+  result = evaluate(audit, checked(audit, invoice => Amount(pairs[number(invoice)].1)))
+  over = 100 * pairs[..].sum(pair => max(Int(pair.0) - pair.1, 0))
+  under = 100 * pairs[..].sum(pair => max(Int(pair.1) - pair.0, 0))
+  projections = result.projections else panic("all were checked")
+  expect projections.overcharges.cents == Range { low: over, high: over }
+  expect projections.undercharges.cents == Range { low: under, high: under }
+  expect projections.net.difference.value == F64(over - under)
+  expect result.verdict == if over > 100_000 { Verdict.reject } else { Verdict.accept }
+}
+
+fn number(invoice: Invoice) -> Int {
+  invoice.id[1..].to_int() else panic("an id is N and a number")
+}
+
+type Fault = rare_and_whole | common_and_small | flat_fee | business_only | small_and_rare_whole
+
+fn overcharge(fault: Fault, invoice: Invoice) -> Money {
+  (at, whole) = (number(invoice), Money(invoice.magnitude()))
+  match fault {
+    :rare_and_whole if at % 211 == 0 => whole
+    :common_and_small if at % 3 == 0 => whole.div(10, :down)
+    :flat_fee if at % 17 == 0 => min(whole, 4.99)
+    :business_only if at % 350 == 0 => whole
+    :small_and_rare_whole => if at % 61 == 0 { whole } else { whole.div(50, :down) }
+    else => 0
+  }
+}
+
+// Each bound may be wrong in 2.5% of audits, which is 10 of these 400.
+test "over many seeds, the estimates center on the truth and the bounds hold it" {
+  set_time_limit(120s)
+  fault = each(Fault.all)
+  run = phone_bills(3000)
+  truth = run.invoices.sum(invoice => overcharge(fault, invoice)).units
+  var too_high = 0, too_low = 0, by_difference = 0.0, by_ratio = 0.0
+  for seed in 0..400 {
+    audit = plan.draw(run, Terms { ..terms, seed }, Request { size: 150 })
+    result = evaluate(audit, checked(audit, invoice => invoice.amount - overcharge(fault, invoice)))
+    over = result.projections?.overcharges else panic("all were checked")
+    if over.cents.low > truth { too_high += 1 }
+    if over.cents.high < truth { too_low += 1 }
+    by_difference += over.estimates.difference.value / 400
+    by_ratio += (over.estimates.ratio?.value else panic("something was billed")) / 400
+  }
+
+  expect too_high <= 10 and too_low <= 10
+  expect 0.85 < by_difference / F64(truth) < 1.15 and 0.85 < by_ratio / F64(truth) < 1.15
+}
