@@ -1,6 +1,5 @@
 // An audit's folder, which holds plan.json and a worksheet for each round.
 import io
-import json
 import ./billing { Invoice }
 import ./plan { Plan }
 import ./problem { problem }
@@ -31,5 +30,5 @@ fn Folder.save_round(self, plan: Plan, new_invoices: [Invoice]) {
     io.sync_parent(path)
   }
 
-  io.save(@plan_path(), "{json.pretty(json.encode(plan))}\n")
+  io.save(@plan_path(), plan.to_json())
 }

@@ -29,6 +29,29 @@ pub data Plan {
 
 pub Plan is Json { is_saved = true }
 
+pub fn Plan.to_json(self) -> Text { "{json.pretty(json.encode(self))}\n" }
+
+pub fn Plan.from_json(text: Str) -> Plan {
+  plan = json.decode<Plan>(text) catch e { fail problem("{e}") }
+  if not plan.is_consistent() { fail problem("the bands and the sample don't agree") }
+  plan
+}
+
+// A drawn plan always passes this test, but a file may have been damaged or edited.
+fn Plan.is_consistent(self) -> Bool {
+  for at, band in @bands {
+    if at > 0 and @bands[at - 1].largest >= band.smallest { return false }
+    least = if band.largest >= @very_large { band.count } else { sampling.least_sample(band) }
+    if not (least <= @drawn_from(band).size <= band.count) or band.total < 0 { return false }
+  }
+
+  not @bands.is_empty()
+    and @bands.sum(band => i128(band.count)) <= Int.max_value()
+    and @bands.sum(band => i128(band.total.units)) <= Int.max_value()
+    and @drawn.all(invoice => bands.position(@bands, invoice) is not none)
+    and Set.of(@drawn.map(invoice => invoice.id)).size == @drawn.size
+}
+
 pub fn Plan.invoice_count(self) -> Int { @bands.sum(band => band.count) }
 
 pub fn Plan.drawn_from(self, band: Band) -> List<Invoice> {

@@ -53,8 +53,24 @@ test "the bands' shares add up to the size, or the size is too small" (
     return
   }
 
+  expect Plan.from_json(plan.to_json()) == plan
   shares = plan.bands.map(band => plan.drawn.count(invoice => band.holds(invoice)))
   expect shares.sum() == size
   expect plan.bands.sum(band => band.count) == run.invoices.size
   for at, band in plan.bands { expect min(band.count, 2) <= shares[at] <= band.count }
+}
+
+test "a saved plan that has been changed is refused" {
+  var plan = draw(run_of([1, 2, 3, 40, 50, 60, 700]), terms, Request { size: 5, band_limit: 2 })
+  match each(0..5) {
+    0 => plan.drawn.truncate(4)
+    1 => plan.drawn[2].id = plan.drawn[1].id
+    2 => plan.drawn.push(Invoice { id: "between bands", amount: 10 })
+    3 => plan.bands[2].count = 2
+    else => plan.bands.reverse()
+  }
+
+  expect Plan.from_json(plan.to_json()) fails Problem {
+    message: "the bands and the sample don't agree",
+  }
 }

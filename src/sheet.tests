@@ -1,0 +1,54 @@
+import ./problem { Problem }
+
+test "a spreadsheet won't run an id, or drop its zeros" {
+  invoices = [Invoice { id: "=1+1", amount: -5 }, Invoice { id: "007", amount: 1200.5 }]
+  expect blank_sheet(invoices).lines()[1..] == [`"'007","1200.50",""`, `"'=1+1","-5.00",""`]
+}
+
+fn returns() -> Returns {
+  Returns(["A", "B", "C", "D"][..].map(id => Invoice { id, amount: 10 }))
+}
+
+test "a blank or a missing row is unchecked, and a zero isn't" {
+  var back = returns()
+  back.add_sheet("note,correct,billed,invoice\nfine,10,10.0,A\nlost?, ,10,B\n,0,10,C\n")
+  expect back.corrections.keys() == ["A", "C"] and back.corrections.get("C") == 0
+}
+
+fn refusal(sheets: [Str]) -> Text {
+  var back = returns()
+  for text in sheets {
+    back.add_sheet("invoice,billed,correct\n{text}") catch Problem(e) { return e.message }
+  }
+
+  "accepted"
+}
+
+test "refuses a row that it can't trust" {
+  expect refusal(["Z,10,10"]) == "line 2: invoice Z isn't in the sample"
+  expect refusal(["A,10,10\nA,10,9"]) == "line 3: invoice A is listed twice"
+  expect refusal(["A,10,", "A,10,9"]) == "line 2: invoice A is listed twice"
+  expect refusal(["A,9,9"]) == "line 2: invoice A was billed 10.00, not 9"
+  expect refusal(["A,10,ok"]) == `line 2: "ok" isn't an amount such as 1234.50`
+}
+
+table Piece  | text: Str {
+  apostrophe | "'"
+  quote      | "\""
+  comma      | ","
+  equals     | "="
+  minus      | "-"
+  zero       | "0"
+  letter     | "é"
+  space      | " "
+  tab        | "\t"
+  newline    | "\n"
+}
+
+test "any id survives the trip through a sheet" (pieces: List<Piece>, last: Piece) {
+  id = Text((pieces + [last]).map(piece => piece.text).join("").trim())
+  invoices = [Invoice { id: if id.is_empty() { "A" } else { id }, amount: -1.5 }]
+  var back = Returns(invoices)
+  back.add_sheet(blank_sheet(invoices))
+  expect back.listed.keys() == [invoices[0].id] and back.corrections.is_empty()
+}
