@@ -1,6 +1,7 @@
 // An audit's folder, which holds plan.json and a worksheet for each round.
 import io
 import ./billing { Invoice }
+import ./evaluation { Corrections }
 import ./plan { Plan }
 import ./problem { problem }
 import ./sheet
@@ -18,6 +19,21 @@ pub fn Folder.start(self, plan: Plan) {
   _lock = io.lock("{@path}/")
   if io.exists(@plan_path()) { fail problem("{@name} already holds an audit") }
   @save_round(plan, plan.drawn)
+}
+
+pub fn Folder.read_plan(self) -> Plan {
+  text = io.read_text(@plan_path())
+  Plan.from_json(text) catch e { fail problem("{@name}/plan.json is damaged: {e.message}") }
+}
+
+pub fn Folder.read_corrections(self, plan: Plan) -> Corrections {
+  var returns = sheet.Returns(plan.drawn)
+  for round in 1..=plan.rounds {
+    text = io.read_text(@sheet_path(round))
+    returns.add_sheet(text) catch e { fail problem("{@sheet_name(round)}: {e.message}") }
+  }
+
+  returns.corrections
 }
 
 // A round exists once the plan counts it, so the plan is saved last. A sheet is never replaced,

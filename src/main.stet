@@ -2,6 +2,7 @@ import cli
 import io
 import system
 import ./billing
+import ./evaluation
 import ./folder { Folder }
 import ./plan { Confidence, Plan, Positive, Request, Terms, Threshold, Tolerance }
 import ./problem { Problem, problem }
@@ -10,6 +11,7 @@ import ./report
 // Audits a billing run for overcharges, by a sample that's checked by hand.
 type Command =
   | draw(invoices: cli.File, audit: cli.File, DrawOptions)  // draw a sample into a new folder
+  | report(audit: cli.File)  // estimate the errors from the checked sheets, and give a verdict
 
 data DrawOptions {
   size: Positive,               // how many invoices to draw
@@ -28,6 +30,7 @@ DrawOptions is cli.Cli {
   very_large as "--very-large AMOUNT"
 }
 
+// The other codes belong to the verdicts.
 const exit_error: u8 = 2
 
 fn read_run(file: cli.File) -> billing.Run {
@@ -60,9 +63,17 @@ fn print_round(folder: Folder, drawn: Plan) {
   )
 }
 
+fn print_report(folder: Folder) -> u8 {
+  audit = folder.read_plan()
+  findings = evaluation.evaluate(audit, folder.read_corrections(audit))
+  io.write_stdout(report.describe_evaluation(audit, findings))
+  findings.verdict.exit_code
+}
+
 fn perform(command: Command) -> u8 {
   match command {
     :draw(invoices, audit, options) => draw(invoices, folder_at(audit), options)
+    :report(audit) => print_report(folder_at(audit))
   }
 }
 

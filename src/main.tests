@@ -1,5 +1,5 @@
 // These tests run the real main on a simulated machine.
-import server/scenarios { CommandResult, read_file, run_command, write_file }
+import server/scenarios { CommandResult, check_all_or_nothing, read_file, run_command, write_file }
 
 // Thirty bills of 10.00 to 39.00, nine of 300.00 to 380.00 and one of 5,000.00.
 fn run_text() -> Text {
@@ -74,4 +74,144 @@ test "draw says what's wrong with its input" with scenarios {
     expect run_command("{draw_command} --confidence 100").stderr.contains("below 100")
     expect read_file("audit/plan.json") is none
   })
+}
+
+// Fills in a sheet, with the billed amount for each invoice that isn't among the `changes`.
+fn fill_in(path: Str, changes: [(Str, Str)] = []) {
+  blank = read_file(path) else panic("the sheet was written")
+  var filled = "invoice,billed,correct\n"
+  for line in blank.lines()[1..] {
+    cells = line.split(',').list()
+    correct = changes.first_where(change => change.0 == cells[0])?.1 else cells[1]
+    filled.add("{line}{correct}\n")
+  }
+
+  write_file(path, filled)
+}
+
+// Returns the report's exit code, and what follows its table of bands.
+fn report() -> (Int, Text) {
+  result = run_command("report audit")
+  (Int(result.exit_code), result.stdout.split_text("\n\n").list()[2..].join("\n\n"))
+}
+
+test "report keeps overcharges and undercharges apart" with scenarios {
+  with_tool(() => {
+    _ = run_command(draw_command)
+    fill_in("audit/sheet-1.csv", [("big", "4900"), ("m3", "300"), ("s5", "16")])
+    expect report()
+      == (
+        3,
+        """
+          Overcharges: 2 found, for 130.00
+            Whole run     Estimate   Lower     Upper
+            Difference      154.00  130.00    246.54
+            Ratio           156.41  130.00    249.77
+            Conservative            130.00  2,724.87
+            Error rate       7.50%   5.00%    85.00%
+
+          Undercharges: 1 found, for 1.00
+            Whole run     Estimate  Lower     Upper
+            Difference       15.00   1.00     52.25
+            Ratio            15.67   1.00     54.01
+            Conservative             1.00  2,551.44
+            Error rate      37.50%  2.50%    82.50%
+
+          Overcharges less undercharges
+            Whole run   Estimate  Lower   Upper
+            Difference    139.00  39.24  238.76
+            Ratio         140.74  41.50  239.97
+
+          Bounds are two-sided, at 95% confidence. The difference and ratio bounds are too narrow
+          when errors are few, so the verdict uses the conservative ones. Those assume that no unseen
+          error is larger than both the largest invoice and the largest error in its band.
+
+          Verdict: SAMPLE MORE
+          Overcharges are between 130.00 and 2,724.87, so they could be on either side of the tolerance of 1,000.00.
+
+          """,
+      )
+  })
+}
+
+test "a clean sample doesn't claim that there are no errors" with scenarios {
+  with_tool(() => {
+    _ = run_command(draw_command.replace("1000", "3000"))
+    fill_in("audit/sheet-1.csv")
+    (code, text) = report()
+    expect code == 0
+    expect text.starts_with("""
+      Overcharges: none found, which doesn't show that there are none
+        They could affect up to 80.00% of invoices, and come to as much as 2,523.20.
+      """)
+    expect text.ends_with(
+      "ACCEPT\nOvercharges are at most 2,523.20, which is within the tolerance of 3,000.00.\n"
+    )
+  })
+}
+
+test "an unfinished sheet can reject a run, but can't accept it" with scenarios {
+  with_tool(() => {
+    _ = run_command(draw_command.replace("1000", "3000"))
+    fill_in("audit/sheet-1.csv", [("m0", ""), ("s5", " "), ("m4", "339")])
+    expect report()
+      == (
+        4,
+        """
+          Unchecked: m0, s5
+          There are no estimates or upper bounds until every drawn invoice is checked.
+
+          Overcharges so far: 1 found, for 1.00
+          Undercharges so far: none found
+
+          Verdict: FINISH CHECKING
+          No correct amount has been entered for 2 invoices.
+
+          """,
+      )
+
+    write_file("audit/sheet-1.csv", "invoice,billed,correct\nbig,5000,1999.99\n")
+    (code, text) = report()
+    expect code == 1
+    expect text.ends_with(
+      "REJECT\nOvercharges are at least 3,000.01, which is above the tolerance of 3,000.00.\n"
+    )
+  })
+}
+
+test "a run that's checked in full has no estimates" with scenarios {
+  with_tool(() => {
+    _ = run_command(draw_command.replace("--size 8", "--size 40"))
+    fill_in("audit/sheet-1.csv", [("s5", "14")])
+    expect report()
+      == (
+        0,
+        """
+          Every invoice in the run was checked, so there's nothing to estimate.
+
+          Overcharges: 1 found, for 1.00
+          Undercharges: none found
+
+          Verdict: ACCEPT
+          Overcharges are at most 1.00, which is within the tolerance of 1,000.00.
+
+          """,
+      )
+  })
+}
+
+test "report names the file that's wrong" with scenarios {
+  with_tool(() => {
+    expect run_command("report audit") == refused("audit/plan.json: no such file or folder")
+    _ = run_command(draw_command)
+    write_file("audit/sheet-1.csv", "invoice,billed,correct\nm1,310,310\n")
+    expect run_command("report audit/")
+      == refused("audit/sheet-1.csv: line 2: invoice m1 isn't in the sample")
+    write_file("audit/plan.json", "[]")
+    expect run_command("report audit").stderr.contains("audit/plan.json is damaged")
+  })
+}
+
+test "an interrupted draw leaves a whole audit or none" with scenarios {
+  with_tool(() => check_all_or_nothing(draw_command, reads: ["report audit"]))
 }

@@ -14,7 +14,17 @@ pub fn parse_amount(text: Str) -> Amount? {
 
 pub fn format(money: Money) -> Text { money.text().with_commas() }
 
+// Formats a total that may be too large for Money.
+pub fn format_cents(cents: i128) -> Text {
+  sign = if cents < 0 { "-" } else { "" }
+  "{sign}{(cents.abs() / 100).text().with_commas()}.{Int(cents.abs() % 100).zero_pad(2)}"
+}
+
 expect parse_amount("12.5") == 12.50
 expect parse_amount("-0.01") == -0.01
 expect parse_amount(each("", "n/a", "1,200.00", "$5", "1.005", "1.2E+11", "10000000000000")) is none
 expect format(-1234567.8) == "-1,234,567.80"
+
+test "both ways of formatting agree" (cents: Int) {
+  expect format_cents(cents) == format(Money.units(cents))
+}

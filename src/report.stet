@@ -1,7 +1,11 @@
 // The text that the commands print.
+import printf
 import unicode
-import ./money
-import ./plan { Plan }
+import ./bounds { Range }
+import ./estimates { Estimate }
+import ./evaluation { Estimates, Evaluation, Found, Projection, Projections }
+import ./money { format_cents }
+import ./plan { Percent, Plan }
 
 pub fn describe_plan(plan: Plan) -> Text {
   terms = plan.terms
@@ -27,6 +31,136 @@ pub fn describe_plan(plan: Plan) -> Text {
 
     {numeric_table(rows)}
     """
+}
+
+pub fn describe_evaluation(plan: Plan, evaluation: Evaluation) -> Text {
+  findings = match evaluation.projections {
+    none => unfinished(evaluation)
+    some(_) if plan.drawn.size == plan.invoice_count() => whole_run(evaluation)
+    some(projections) => projected(evaluation, projections, plan.invoice_count())
+  }
+
+  "{describe_plan(plan)}\n{findings}\n{describe_verdict(plan, evaluation)}\n"
+}
+
+fn found_line(title: Str, found: Found) -> Text {
+  if found.count == 0 { return "{title}: none found" }
+  "{title}: {found.count.with_commas()} found, for {format_cents(found.cents)}"
+}
+
+fn unfinished(evaluation: Evaluation) -> Text {
+  unchecked = evaluation.unchecked
+  ids = unchecked.map(invoice => printf.replace_control_chars(invoice.id)).sorted()
+  rest = if ids.size > 10 { " and {(ids.size - 10).with_commas()} more" } else { "" }
+  """
+    Unchecked: {ids.first_items(10).join(", ")}{rest}
+    There are no estimates or upper bounds until every drawn invoice is checked.
+
+    {found_line("Overcharges so far", evaluation.overcharges)}
+    {found_line("Undercharges so far", evaluation.undercharges)}
+
+    """
+}
+
+fn whole_run(evaluation: Evaluation) -> Text {
+  """
+    Every invoice in the run was checked, so there's nothing to estimate.
+
+    {found_line("Overcharges", evaluation.overcharges)}
+    {found_line("Undercharges", evaluation.undercharges)}
+
+    """
+}
+
+fn projected(evaluation: Evaluation, projections: Projections, run_size: Int) -> Text {
+  var sections: List<Text> = [
+    direction("Overcharges", evaluation.overcharges, projections.overcharges, run_size),
+    direction("Undercharges", evaluation.undercharges, projections.undercharges, run_size),
+  ]
+  if evaluation.overcharges.count + evaluation.undercharges.count > 0 {
+    rows = estimate_rows(projections.net, at_least: none)
+    sections.push("Overcharges less undercharges\n{numeric_table(rows)}")
+  }
+
+  // The small addition keeps a float just under 95 from being rounded down to 94.99.
+  level =
+    Percent.from_float(100 - 200 * evaluation.tail + 1e-11, :down) else panic("it's below 100")
+  """
+    {sections.join("\n")}
+    Bounds are two-sided, at {level.text().without_trailing_zeros()}% confidence. The difference and ratio bounds are too narrow
+    when errors are few, so the verdict uses the conservative ones. Those assume that no unseen
+    error is larger than both the largest invoice and the largest error in its band.
+
+    """
+}
+
+fn direction(title: Str, found: Found, projection: Projection, run_size: Int) -> Text {
+  Projection { estimates, cents, likely_invoices, invoices } = projection
+  highest_rate = rate(invoices.high, run_size, :up)
+  if found.count == 0 {
+    return """
+      {found_line(title, found)}, which doesn't show that there are none
+        They could affect up to {highest_rate} of invoices, and come to as much as {format_cents(cents.high)}.
+
+      """
+  }
+
+  var rows = estimate_rows(estimates, at_least: found.cents)
+  rows.push(["  Conservative", "", format_cents(cents.low), format_cents(cents.high)])
+  likely_rate = rate(bounds.whole(likely_invoices), run_size, :up)
+  rows.push(["  Error rate", likely_rate, rate(invoices.low, run_size, :down), highest_rate])
+  "{found_line(title, found)}\n{numeric_table(rows)}"
+}
+
+fn estimate_rows(both: Estimates, at_least: i128?) -> List<List<Text>> {
+  [
+    ["  Whole run", "Estimate", "Lower", "Upper"],
+    estimate_row("  Difference", both.difference, at_least),
+    estimate_row("  Ratio", both.ratio, at_least),
+  ]
+}
+
+fn estimate_row(label: Str, estimate: Estimate?, at_least: i128?) -> List<Text> {
+  some(Estimate { value, margin }) = estimate else return [label, "n/a", "n/a", "n/a"]
+  some(width) = margin else return [label, format_cents(bounds.whole(value)), "n/a", "n/a"]
+  var low = bounds.whole(value - width)
+
+  // A lower bound below the errors that were actually found says nothing.
+  if at_least is some(found) { low = max(low, min(found, bounds.whole(value))) }
+  [
+    label,
+    format_cents(bounds.whole(value)),
+    format_cents(low),
+    format_cents(bounds.whole(value + width)),
+  ]
+}
+
+fn rate(invoices: i128, run_size: Int, rounding: Round) -> Text {
+  "{percent(invoices, run_size, rounding)}%"
+}
+
+fn percent(invoices: i128, run_size: Int, rounding: Round) -> Percent {
+  require 0 <= invoices <= run_size, run_size >= 1
+
+  // However large the run is, one invoice doesn't round up to 0%.
+  claim if rounding is :up and invoices >= 1 { result > 0 }
+
+  hundredths = (invoices * 10_000).div_round(run_size, rounding) else panic("the run isn't empty")
+  Percent.units(Int(hundredths))
+}
+
+fn describe_verdict(plan: Plan, evaluation: Evaluation) -> Text {
+  tolerance = "the tolerance of {money.format(plan.terms.tolerance)}"
+  low = format_cents(evaluation.overcharges.run_at_least)
+  reason = match (evaluation.verdict, evaluation.projections) {
+    (:reject, _) => "Overcharges are at least {low}, which is above {tolerance}."
+    (:accept, some(all)) => "Overcharges are at most {format_cents(all.overcharges.cents.high)}, which is within {tolerance}."
+    (:sample_more, some(all)) => "Overcharges are between {low} and {format_cents(all.overcharges.cents.high)}, so they could be on either side of {tolerance}."
+    else =>
+      "No correct amount has been entered for {evaluation.unchecked.size.with_noun("invoice")}."
+  }
+
+  "Verdict: {evaluation.verdict.label}\n{reason}"
 }
 
 // Lines up a table whose first column holds labels, and whose others hold numbers.

@@ -3,7 +3,12 @@ import ./bounds { Range }
 import ./distributions { Tail }
 import ./plan { Confidence, Positive, Tolerance }
 
-pub type Verdict = accept | reject | sample_more | finish_checking
+pub table Verdict | label: Str        | exit_code: u8 {
+  accept          | "ACCEPT"          | 0
+  reject          | "REJECT"          | 1
+  sample_more     | "SAMPLE MORE"     | 3
+  finish_checking | "FINISH CHECKING" | 4
+}
 
 pub fn decide(overcharges: Range, tolerance: Tolerance, is_all_checked: Bool) -> Verdict {
   if overcharges.low > tolerance.units { return :reject }
