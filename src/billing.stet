@@ -1,4 +1,6 @@
 // A billing run: all the invoices that a sample is drawn from.
+import codec
+import sha256
 import ./money { Amount, Money }
 import ./problem { problem }
 import ./rows
@@ -33,6 +35,16 @@ pub fn Run.new(take invoices: List<Invoice>) -> Run {
   cents = Int.of(invoices.sum(invoice => i128(invoice.magnitude().units)))
     else fail problem("the amounts are too large to add up")
   Run { invoices, total_magnitude: Money.units(cents) }
+}
+
+// A hash that changes if any id or amount does.
+pub fn Run.fingerprint(self) -> Text {
+  var hash = sha256.Sha256.new()
+  for invoice in @invoices {
+    hash.add("{invoice.id.size} {invoice.id} {invoice.amount}\n")
+  }
+
+  codec.hex(hash.digest())
 }
 
 // Reads CSV that has the columns `invoice` and `amount`.

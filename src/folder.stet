@@ -1,8 +1,8 @@
 // An audit's folder, which holds plan.json and a worksheet for each round.
 import io
-import ./billing { Invoice }
+import ./billing { Invoice, Run }
 import ./evaluation { Corrections }
-import ./plan { Plan }
+import ./plan { Plan, Positive }
 import ./problem { problem }
 import ./sheet
 
@@ -19,6 +19,14 @@ pub fn Folder.start(self, plan: Plan) {
   _lock = io.lock("{@path}/")
   if io.exists(@plan_path()) { fail problem("{@name} already holds an audit") }
   @save_round(plan, plan.drawn)
+}
+
+pub fn Folder.extend(self, run: Run, size: Positive) -> Plan {
+  _lock = io.lock("{@path}/")
+  before = @read_plan()
+  after = before.extended(run, size)
+  @save_round(after, after.drawn[before.drawn.size..])
+  after
 }
 
 pub fn Folder.read_plan(self) -> Plan {

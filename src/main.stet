@@ -12,6 +12,8 @@ import ./report
 type Command =
   | draw(invoices: cli.File, audit: cli.File, DrawOptions)  // draw a sample into a new folder
   | report(audit: cli.File)  // estimate the errors from the checked sheets, and give a verdict
+  // draw more invoices, onto a new sheet
+  | extend(invoices: cli.File, audit: cli.File, ExtendOptions)
 
 data DrawOptions {
   size: Positive,               // how many invoices to draw
@@ -22,7 +24,12 @@ data DrawOptions {
   bands: Positive?,             // the most bands for the other invoices (default: up to 10)
 }
 
+data ExtendOptions {
+  size: Positive,  // the new size of the whole sample
+}
+
 Command is cli.Cli
+ExtendOptions is cli.Cli
 
 DrawOptions is cli.Cli {
   tolerance as "--tolerance AMOUNT"
@@ -56,6 +63,11 @@ fn draw(invoices: cli.File, folder: Folder, options: DrawOptions) -> u8 {
   0
 }
 
+fn extend(invoices: cli.File, folder: Folder, size: Positive) -> u8 {
+  print_round(folder, folder.extend(read_run(invoices), size))
+  0
+}
+
 fn print_round(folder: Folder, drawn: Plan) {
   io.write_stdout(
     "{report.describe_plan(drawn)}\n"
@@ -74,6 +86,7 @@ fn perform(command: Command) -> u8 {
   match command {
     :draw(invoices, audit, options) => draw(invoices, folder_at(audit), options)
     :report(audit) => print_report(folder_at(audit))
+    :extend(invoices, audit, options) => extend(invoices, folder_at(audit), options.size)
   }
 }
 

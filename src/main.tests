@@ -1,5 +1,7 @@
 // These tests run the real main on a simulated machine.
-import server/scenarios { CommandResult, check_all_or_nothing, read_file, run_command, write_file }
+import server/scenarios {
+  CommandResult, check_all_or_nothing, check_concurrent, read_file, run_command, write_file,
+}
 
 // Thirty bills of 10.00 to 39.00, nine of 300.00 to 380.00 and one of 5,000.00.
 fn run_text() -> Text {
@@ -214,4 +216,48 @@ test "report names the file that's wrong" with scenarios {
 
 test "an interrupted draw leaves a whole audit or none" with scenarios {
   with_tool(() => check_all_or_nothing(draw_command, reads: ["report audit"]))
+}
+
+test "extend adds a sheet, and the report waits for it" with scenarios {
+  with_tool(() => {
+    _ = run_command(draw_command)
+    fill_in("audit/sheet-1.csv", [("m3", "300")])
+    first_sheet = read_file("audit/sheet-1.csv")
+    extended = run_command("extend run.csv audit --size 30")
+    expect extended.stdout.starts_with("Sample:     30 of 40 invoices, from seed 1, in 2 rounds")
+    expect read_file("audit/sheet-1.csv") == first_sheet
+    expect report().1.ends_with("No correct amount has been entered for 22 invoices.\n")
+
+    fill_in("audit/sheet-2.csv")
+    (code, text) = report()
+    expect code == 0
+      and text.contains("1 found, for 30.00")
+      and text.contains("at 98.33% confidence")
+  })
+}
+
+test "an interrupted extension adds a whole round or none" with scenarios {
+  with_tool(() => {
+    _ = run_command(draw_command)
+    fill_in("audit/sheet-1.csv")
+    check_all_or_nothing("extend run.csv audit --size 12", reads: ["report audit"])
+  })
+}
+
+table Concurrent    | arguments: Str {
+  report            | "report audit"
+  extend            | "extend run.csv audit --size 12"
+  extend_further    | "extend run.csv audit --size 20"
+  start             | "draw run.csv new --size 8 --seed 1 --tolerance 1"
+  start_differently | "draw run.csv new --size 9 --seed 2 --tolerance 1"
+}
+
+test "two commands at once act as if one ran after the other" (
+  first: Concurrent,
+  second: Concurrent,
+) with scenarios {
+  with_tool(() => {
+    _ = run_command(draw_command)
+    check_concurrent(first.arguments, second.arguments)
+  })
 }

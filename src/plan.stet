@@ -21,6 +21,7 @@ pub data Request { size: Positive, very_large: Threshold? = none, band_limit: Po
 
 pub data Plan {
   terms: Terms,
+  run_fingerprint: Text,
   very_large: Threshold,  // Every invoice of at least this magnitude is drawn.
   bands: List<Band>,      // The very large invoices, if there are any, are the last band.
   rounds: Positive,
@@ -91,7 +92,37 @@ pub fn draw(run: Run, terms: Terms, request: Request) -> Plan {
     )
   }
 
-  Plan { terms, very_large, bands: all_bands, rounds: 1, drawn }
+  Plan { terms, run_fingerprint: run.fingerprint(), very_large, bands: all_bands, rounds: 1, drawn }
+}
+
+// Draws another round, which brings the sample to `size` in all. The shares don't depend on what
+// has been found, since that would bias the estimates.
+pub fn Plan.extended(self, run: Run, size: Positive) -> Plan {
+  claim if succeeds {
+    result.drawn.size == size and result.drawn[..@drawn.size] == @drawn
+  }
+
+  claim if succeeds and @is_sample_of(run) { result.is_sample_of(run) }
+  claim if succeeds { result.terms == @terms and result.rounds == @rounds + 1 }
+
+  if run.fingerprint() != @run_fingerprint {
+    fail problem("these aren't the invoices that the sample was drawn from")
+  }
+
+  if run.invoices.any(invoice => bands.position(@bands, invoice) is none) {
+    fail problem("the plan is damaged: its bands don't cover the run")
+  }
+
+  check_size(run, size)
+  if size <= @drawn.size {
+    fail problem("--size is the new total, and the sample already has {@drawn.size}")
+  }
+
+  rounds = @rounds.checked_add(1) else fail problem("the plan is damaged: it has too many rounds")
+  var rng = random.stream(@terms.seed, rounds)
+  drawn = sampling.top_up(run, @bands, @drawn, size, edit rng)
+    else panic("each band has its least, and the run has enough invoices")
+  Plan { ..self, rounds, drawn }
 }
 
 fn check_size(run: Run, size: Positive) {

@@ -74,3 +74,29 @@ test "a saved plan that has been changed is refused" {
     message: "the bands and the sample don't agree",
   }
 }
+
+test "sampling more keeps the sample, and shares it as one larger draw would" {
+  run = phone_bills(2000)
+  request = Request { size: 100, very_large: 1500, band_limit: 5 }
+  first = draw(run, terms, request)
+  size = each(101, 400, 2000)
+  both = first.extended(run, size)
+  at_once = draw(run, terms, Request { ..request, size })
+  expect both.drawn[..100] == first.drawn and Set.of(both.drawn).size == size
+  expect both.bands.map(band => both.drawn_from(band).size)
+    == at_once.bands.map(band => at_once.drawn_from(band).size)
+}
+
+test "sampling more needs the same run and a larger size" {
+  run = run_of([1, 2, 3, 4, 5])
+  plan = draw(run, terms, Request { size: 2 })
+  expect plan.extended(run_of([1, 2, 3.01, 4, 5]), 3) fails Problem {
+    message: "these aren't the invoices that the sample was drawn from",
+  }
+
+  expect plan.extended(run, 2) fails Problem {
+    message: "--size is the new total, and the sample already has 2",
+  }
+
+  expect plan.extended(run, 6) fails Problem { message: "can't draw 6 from a run of 5 invoices" }
+}
