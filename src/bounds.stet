@@ -64,39 +64,49 @@ pub fn range(evidence: [Evidence], tail: Tail) -> Range {
   }
 
   // The statistics don't know what's certain or impossible, which matters in a small run.
-  (lower, upper) = stringer(evidence, tail)
-  low = whole(lower.floor()).clamp(certain, worst)
-  Range { low, high: whole(upper.ceil()).clamp(max(low, one_more), worst) }
+  likely = stringer(evidence, evidence.map(band => band.drawn), tail)
+  low = likely.low.clamp(certain, worst)
+  Range { low, high: likely.high.clamp(max(low, one_more), worst) }
 }
 
-fn stringer(evidence: [Evidence], tail: Tail) -> (F64, F64) {
-  var exact = 0.0, hidden = 0.0, projected = List<F64>()
-  for band in evidence {
-    if band.drawn == band.count {
-      for error in band.errors { exact += F64(error) }
+// Returns Stringer's bounds for samples of these sizes, if they find errors at the same rates as
+// the evidence did.
+pub fn stringer(evidence: [Evidence], sizes: [Size], tail: Tail) -> Range {
+  require sizes.size == evidence.size
+
+  var exact = 0.0, hidden = 0.0, projected = List<Projected>()
+  for at, band in evidence {
+    times = F64(sizes[at]) / F64(band.drawn)
+    if sizes[at] == band.count {
+      for error in band.errors { exact += times * F64(error) }
       continue
     }
 
-    weight = F64(band.count) / F64(band.drawn)
+    weight = F64(band.count) / F64(sizes[at])
     hidden = max(hidden, weight * F64(band.cap))
-    for error in band.errors { projected.push(weight * F64(error)) }
+    for error in band.errors {
+      projected.push(Projected { amount: weight * F64(error), times })
+    }
   }
 
-  projected.sort_by(error => -error)
+  projected.sort_by(error => -error.amount)
   var seen = 0.0, lower_limit = 0.0, upper_limit = distributions.poisson_upper(0.0, tail)
   var lower = exact, upper = exact + hidden * upper_limit
   for error in projected {
-    seen += 1
+    seen += error.times
     next_lower = distributions.poisson_lower(seen, tail)
     next_upper = distributions.poisson_upper(seen, tail)
-    lower += error * (next_lower - lower_limit)
-    upper += error * (next_upper - upper_limit)
+    lower += error.amount * (next_lower - lower_limit)
+    upper += error.amount * (next_upper - upper_limit)
     lower_limit = next_lower
     upper_limit = next_upper
   }
 
-  (lower, upper)
+  Range { low: whole(lower.floor()), high: whole(upper.ceil()) }
 }
+
+// An error scaled up to the invoices that it stands for, and how often it's in the sample.
+data Projected { amount: F64, times: F64 }
 
 // A projection can be too large for an Int, and only text converts a float to an i128.
 pub fn whole(value: F64) -> i128 {

@@ -68,11 +68,8 @@ fn extend(invoices: cli.File, folder: Folder, size: Positive) -> u8 {
   0
 }
 
-fn print_round(folder: Folder, drawn: Plan) {
-  io.write_stdout(
-    "{report.describe_plan(drawn)}\n"
-      + "Enter each invoice's correct amount in {folder.sheet_name(drawn.rounds)}, even if it was billed correctly.\n"
-  )
+fn print_round(folder: Folder, audit: Plan) {
+  io.write_stdout(report.describe_round(audit, folder.sheet_name(audit.rounds)))
 }
 
 fn print_report(folder: Folder) -> u8 {

@@ -36,6 +36,7 @@ test "draw prints the bands and writes a sheet" with scenarios {
         all                                   40  8,795.00      8
 
         Enter each invoice's correct amount in audit/sheet-1.csv, even if it was billed correctly.
+        Note: even with no errors, this sample is too small for the run to be accepted. That takes about 20.
 
         """,
     }
@@ -130,6 +131,7 @@ test "report keeps overcharges and undercharges apart" with scenarios {
 
           Verdict: SAMPLE MORE
           Overcharges are between 130.00 and 2,724.87, so they could be on either side of the tolerance of 1,000.00.
+          If the errors go on at this rate, extending the sample to 30 should decide it.
 
           """,
       )

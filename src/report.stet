@@ -4,10 +4,25 @@ import unicode
 import ./bounds { Range }
 import ./estimates { Estimate }
 import ./evaluation { Estimates, Evaluation, Found, Projection, Projections }
+import ./forecast
 import ./money { format_cents }
 import ./plan { Percent, Plan }
 
-pub fn describe_plan(plan: Plan) -> Text {
+// What `draw` and `extend` print.
+pub fn describe_round(plan: Plan, sheet_name: Str) -> Text {
+  var text = describe_plan(plan)
+  text.add(
+    "\nEnter each invoice's correct amount in {sheet_name}, even if it was billed correctly.\n"
+  )
+  if forecast.size_to_accept(plan) is some(size) {
+    text.add("Note: even with no errors, this sample is too small for the run to be accepted. ")
+    text.add("That takes about {size.with_commas()}.\n")
+  }
+
+  text
+}
+
+fn describe_plan(plan: Plan) -> Text {
   terms = plan.terms
   var rows: List<List<Text>> = [["Band", "From", "To", "Invoices", "Total", "Drawn"]]
   for at, band in plan.bands {
@@ -155,7 +170,8 @@ fn describe_verdict(plan: Plan, evaluation: Evaluation) -> Text {
   reason = match (evaluation.verdict, evaluation.projections) {
     (:reject, _) => "Overcharges are at least {low}, which is above {tolerance}."
     (:accept, some(all)) => "Overcharges are at most {format_cents(all.overcharges.cents.high)}, which is within {tolerance}."
-    (:sample_more, some(all)) => "Overcharges are between {low} and {format_cents(all.overcharges.cents.high)}, so they could be on either side of {tolerance}."
+    (:sample_more, some(all)) => "Overcharges are between {low} and {format_cents(all.overcharges.cents.high)}, so they could be on either side of {tolerance}.\n"
+      + "If the errors go on at this rate, extending the sample to {forecast.size_to_decide(plan, evaluation).with_commas()} should decide it."
     else =>
       "No correct amount has been entered for {evaluation.unchecked.size.with_noun("invoice")}."
   }

@@ -1,0 +1,45 @@
+import ./money { Amount, Money }
+import ./plan { Request, Terms }
+import ./samples { phone_bills, run_of, terms }
+
+fn audit(tolerance: Money, size: Int = 100) -> Plan {
+  plan.draw(phone_bills(5000), Terms { ..terms, tolerance }, Request { size })
+}
+
+// The findings when every invoice is overcharged by this many hundredths.
+fn findings(plan: Plan, percent: Int) -> Evaluation {
+  corrections = Map.of(plan.drawn, invoice => {
+    (invoice.id, Amount(invoice.amount - (invoice.magnitude() * percent).div(100, :down)))
+  })
+
+  evaluation.evaluate(plan, corrections)
+}
+
+test "the suggested size decides an audit whose errors go on" {
+  (percent, expected) = each((0, verdict.Verdict.accept), (1, :accept), (2, :reject))
+  first = audit(6900)
+  expect findings(first, percent).verdict == :sample_more
+
+  size = size_to_decide(first, findings(first, percent))
+  expect findings(first.extended(phone_bills(5000), size), percent).verdict == expected
+}
+
+// With three fixed prices, a sample's error rates are exactly the run's, so there's no luck in
+// this.
+test "the suggested size is a quarter more than is needed" {
+  (percent, expected) = each((0, verdict.Verdict.accept), (1, :accept), (2, :reject))
+  prices: List<Amount> = [20, 50, 150]
+  run = run_of(List.filled_by(5000, at => prices[at % 3]))
+  first = plan.draw(run, Terms { ..terms, tolerance: 6500 }, Request { size: 100 })
+  size = size_to_decide(first, findings(first, percent))
+  expect findings(first.extended(run, size * 4 / 5), percent).verdict == expected
+  expect findings(first.extended(run, size * 7 / 10), percent).verdict == :sample_more
+}
+
+test "a tolerance of zero takes the whole run" { expect size_to_accept(audit(0)) == 5000 }
+
+test "a sample that's too small to accept is noticed before anyone checks it" {
+  size = size_to_accept(audit(5000)) else panic("100 invoices are too few")
+  expect size_to_accept(audit(5000, size)) is none
+  expect size_to_accept(audit(5000, size * 4 / 5)) is not none
+}
