@@ -36,7 +36,7 @@ test "draw prints the bands and writes a sheet" with scenarios {
         all                                   40  8,795.00      8
 
         Enter each invoice's correct amount in audit/sheet-1.csv, even if it was billed correctly.
-        Note: even with no errors, this sample is too small for the run to be accepted. That takes about 20.
+        Note: even with no errors, this sample is too small for the run to be accepted. With these bands, it needed about 20.
 
         """,
     }

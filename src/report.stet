@@ -16,7 +16,7 @@ pub fn describe_round(plan: Plan, sheet_name: Str) -> Text {
   )
   if forecast.size_to_accept(plan) is some(size) {
     text.add("Note: even with no errors, this sample is too small for the run to be accepted. ")
-    text.add("That takes about {size.with_commas()}.\n")
+    text.add("With these bands, it needed about {size.with_commas()}.\n")
   }
 
   text
