@@ -1,6 +1,43 @@
 #!/bin/sh
-# Runs the built program, $PROGRAM, in an empty folder.
+# Audits a million invoices with the built program, $PROGRAM, in an empty folder.
 set -eu
+examples=$(dirname "$0")/../examples
 
-printf 'invoice,amount\nA,1\nB,2\n' > run.csv
-"$PROGRAM" draw run.csv audit --size 2 --seed 1 --tolerance 1 | grep -qF '2 of 2 invoices'
+# Runs the program, saves what it prints in the file out, and checks its exit code.
+expect_exit() {
+  expected=$1
+  shift
+  code=0
+  "$PROGRAM" "$@" > out || code=$?
+  [ "$code" = "$expected" ] || { echo "$*: exited with $code, not $expected: $(cat out)"; exit 1; }
+}
+
+expect_text() {
+  grep -qF -- "$1" out || { echo "expected '$1' in: $(cat out)"; exit 1; }
+}
+
+expect_equal() {
+  [ "$2" -eq "$3" ] || { echo "expected $3 $1, but found $2"; exit 1; }
+}
+
+sh "$examples/make-run.sh" > run.csv
+
+# The README's example.
+expect_exit 0 draw run.csv audit --size 300 --seed 2027 --tolerance 1000000
+expect_exit 4 report audit
+sh "$examples/fill-sheet.sh" audit/sheet-1.csv
+expect_exit 3 report audit
+expect_exit 0 extend run.csv audit --size 600
+expect_exit 4 report audit
+sh "$examples/fill-sheet.sh" audit/sheet-2.csv
+expect_exit 0 report audit
+expect_equal rows "$(cat audit/sheet-*.csv | grep -c INV-)" 600
+expect_equal invoices "$(grep -ho 'INV-[0-9]*' audit/sheet-*.csv | sort -u | wc -l)" 600
+expect_equal 'very large invoices' "$(grep -c '^INV-.[02468]00000,' audit/sheet-1.csv)" 5
+
+# Checking the whole run gives the true totals.
+expect_exit 0 extend run.csv audit --size 1000000
+sh "$examples/fill-sheet.sh" audit/sheet-3.csv
+expect_exit 0 report audit
+expect_text 'Overcharges: 25,000 found, for 125,000.00'
+expect_text 'Undercharges: 9,653 found, for 19,306.00'
