@@ -19,3 +19,26 @@
 5. Finding no errors never tells me that the error rate is zero.
 6. Undercharges never hide overcharges.
 7. The same invoices, options and seed always give the same sample.
+
+## Other rules
+- An amount has a point and no separators, at most two decimal places and at most 15 digits. It may
+  be zero or negative. One that doesn't fit is refused, and never rounded or skipped.
+- A credit is banded, totaled and judged very large by its size without the sign. A credit that was
+  too small is an overcharge.
+- Ids are compared exactly, apart from spaces around them. A run that repeats one is refused.
+- A size above the run's is refused. So is one that can't cover the very large invoices and two
+  from each other band.
+- Bands are cut only where an amount's first two digits change. By default there's one for each ten
+  places in the sample, up to ten.
+- The seed, tolerance, confidence, bands and very large amount are fixed by the first draw.
+- A sample can be extended whatever its verdict, but only from the very same invoices.
+- A sheet's rows and columns may be reordered, and columns added. A missing row is unchecked. A row
+  that's repeated, isn't in the sample or has a different billed amount is refused, and so is a
+  missing sheet.
+- An invoice that can't be checked stays unchecked. Entering 0 counts it as wholly overcharged.
+- An audit or a sheet is never overwritten.
+- A bound that the sample can't give is shown as n/a. If no error of a kind is found, only its upper
+  bounds are shown. If the whole run is checked, only the totals found are.
+- A lower bound on overcharges or undercharges isn't shown below what was found, unless the
+  estimate itself is. Error rates are rounded up, apart from their lower bounds.
+- The size that's suggested for sampling more is a quarter above what would just be enough.
