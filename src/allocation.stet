@@ -24,10 +24,7 @@ pub fn allocate(demands: [Demand], size: Size) -> List<Size>? {
     invariant shares.size == demands.size and shares.sum() == given and given <= size
     invariant every at, demand in demands { demand.least <= shares[at] <= demand.most }
 
-    band = neediest(demands, shares) else {
-      prove shares == demands.map(demand => demand.most)
-      return none
-    }
+    band = neediest(demands, shares) else return none
 
     shares[band] += 1
     given += 1

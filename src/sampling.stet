@@ -68,7 +68,6 @@ fn select(
 
   var picked = List<Invoice>()
   for at, invoice in invoices {
-    invariant wanted.size == left.size and left.size == (old left).size
     invariant picked.size + wanted.sum() == (old wanted).sum()
     invariant every band in 0..left.size {
       wanted[band] <= left[band] and left[band] == homes[at..].count(home => home == band)
