@@ -18,6 +18,12 @@ pub spec fn has_no_repeats(invoices: [Invoice]) -> Bool {
   }
 }
 
+pub fn are_distinct(invoices: [Invoice]) -> Bool {
+  claim result == has_no_repeats(invoices)
+
+  Set.of(invoices.map(invoice => invoice.id)).size == invoices.size
+}
+
 // The invoices are in order of their ids, so the order of a file's rows can't affect a sample.
 pub type Run { pub readonly invoices: List<Invoice>, pub readonly total_magnitude: Money }
   claim has_no_repeats(@invoices)

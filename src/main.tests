@@ -238,6 +238,17 @@ test "extend adds a sheet, and the report waits for it" with scenarios {
   })
 }
 
+test "extend doesn't draw an invoice again if its id was damaged in the plan" with scenarios {
+  with_tool(() => {
+    _ = run_command(draw_command)
+    saved = read_file("audit/plan.json") else panic("the plan was written")
+    write_file("audit/plan.json", saved.replace(`"big"`, `"bug"`))
+    expect run_command("extend run.csv audit --size 40")
+      == refused("the plan is damaged: its sample isn't the run's")
+    expect read_file("audit/sheet-2.csv") is none
+  })
+}
+
 test "an interrupted extension adds a whole round or none" with scenarios {
   with_tool(() => {
     _ = run_command(draw_command)

@@ -33,6 +33,8 @@ pub Plan is Json { is_saved = true }
 pub fn Plan.to_json(self) -> Text { "{json.pretty(json.encode(self))}\n" }
 
 pub fn Plan.from_json(text: Str) -> Plan {
+  claim if succeeds { has_no_repeats(result.drawn) }
+
   plan = json.decode<Plan>(text) catch e { fail problem("{e}") }
   if not plan.is_consistent() { fail problem("the bands and the sample don't agree") }
   plan
@@ -40,6 +42,8 @@ pub fn Plan.from_json(text: Str) -> Plan {
 
 // A drawn plan always passes this test, but a file may have been damaged or edited.
 fn Plan.is_consistent(self) -> Bool {
+  claim if result { has_no_repeats(@drawn) }
+
   for at, band in @bands {
     if at > 0 and @bands[at - 1].largest >= band.smallest { return false }
     least = if band.largest >= @very_large { band.count } else { sampling.least_sample(band) }
@@ -50,7 +54,7 @@ fn Plan.is_consistent(self) -> Bool {
     and @bands.sum(band => i128(band.count)) <= Int.max_value()
     and @bands.sum(band => i128(band.total.units)) <= Int.max_value()
     and @drawn.all(invoice => bands.position(@bands, invoice) is not none)
-    and Set.of(@drawn.map(invoice => invoice.id)).size == @drawn.size
+    and billing.are_distinct(@drawn)
 }
 
 pub fn Plan.invoice_count(self) -> Int { @bands.sum(band => band.count) }
@@ -65,6 +69,17 @@ pub spec fn Plan.is_sample_of(self, run: Run) -> Bool {
     and every invoice in run.invoices {
       if invoice.amount >= @very_large or invoice.amount <= -@very_large { @drawn.has(invoice) }
     }
+}
+
+// The fingerprint shows that the run hasn't changed, but not that a saved sample hasn't.
+fn Plan.is_drawn_from(self, run: Run) -> Bool {
+  claim result == @is_sample_of(run)
+
+  drawn = Set.of(@drawn)
+  in_both = Set.of(run.invoices.filter(invoice => drawn.has(invoice)))
+  billing.are_distinct(@drawn)
+    and @drawn.all(invoice => in_both.has(invoice))
+    and run.invoices.all(invoice => invoice.magnitude() < @very_large or drawn.has(invoice))
 }
 
 pub fn draw(run: Run, terms: Terms, request: Request) -> Plan {
@@ -102,8 +117,13 @@ pub fn Plan.extended(self, run: Run, size: Positive) -> Plan {
     result.drawn.size == size and result.drawn[..@drawn.size] == @drawn
   }
 
-  claim if succeeds and @is_sample_of(run) { result.is_sample_of(run) }
-  claim if succeeds { result.terms == @terms and result.rounds == @rounds + 1 }
+  // Nothing else changes, so the terms, the very large amount and the bands are the first draw's.
+  claim if succeeds {
+    result.rounds == @rounds + 1 and self == Plan { ..result, rounds: @rounds, drawn: @drawn }
+  }
+
+  // This assumes nothing of the earlier plan, which comes from a file.
+  claim if succeeds { @is_sample_of(run) and result.is_sample_of(run) }
 
   if run.fingerprint() != @run_fingerprint {
     fail problem("these aren't the invoices that the sample was drawn from")
@@ -111,6 +131,10 @@ pub fn Plan.extended(self, run: Run, size: Positive) -> Plan {
 
   if run.invoices.any(invoice => bands.position(@bands, invoice) is none) {
     fail problem("the plan is damaged: its bands don't cover the run")
+  }
+
+  if not @is_drawn_from(run) {
+    fail problem("the plan is damaged: its sample isn't the run's")
   }
 
   check_size(run, size)

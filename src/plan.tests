@@ -100,3 +100,19 @@ test "sampling more needs the same run and a larger size" {
 
   expect plan.extended(run, 6) fails Problem { message: "can't draw 6 from a run of 5 invoices" }
 }
+
+// Each of these plans is consistent, so only the run can show what's wrong with it.
+test "sampling more refuses a saved sample that isn't the run's" {
+  run = run_of([1, 2, 3, 40, 50, 60, 700])
+  var plan = draw(run, terms, Request { size: 5, band_limit: 2 })
+  match each(0..4) {
+    0 => plan.drawn[0].id = "the very large one"
+    1 => plan.drawn[1].id = "an ordinary one"
+    2 => plan.drawn[1].amount = 1.5
+    else => (plan.drawn[1].id, plan.drawn[4].id) = (copy plan.drawn[4].id, copy plan.drawn[1].id)
+  }
+
+  expect Plan.from_json(plan.to_json()).extended(run, 6) fails Problem {
+    message: "the plan is damaged: its sample isn't the run's",
+  }
+}
