@@ -28,6 +28,17 @@ pub fn single(magnitudes: [Amount]) -> Band? {
   }
 }
 
+// Whether every invoice is in a band, and each band's figures are those of its invoices.
+pub fn match_invoices(bands: [Band], invoices: [Invoice]) -> Bool {
+  var members = List.filled(bands.size, List<Amount>())
+  for invoice in invoices {
+    home = position(bands, invoice) else return false
+    members[home].push(invoice.magnitude())
+  }
+
+  every at, band in bands { single(members[at]) == band }
+}
+
 // Returns at most `limit` bands, smallest first, that have the least exposure between them. That's
 // what the width of the bounds depends on.
 pub fn divide(take magnitudes: List<Amount>, limit: Int) -> List<Band> {

@@ -25,6 +25,12 @@ test "each invoice is in exactly one band" (cents: List<i32>, limit: Limit) {
   }
 }
 
+test "bands don't match invoices that they leave out" {
+  invoices = [Invoice { id: "A", amount: 10 }, Invoice { id: "B", amount: -20 }]
+  expect match_invoices(divide([10, 20], each(1, 2)), invoices)
+  expect not match_invoices(divide([10], 1), invoices)
+}
+
 type TwoDigits = Int where 0 <= it <= 99
 
 test "no other three bands have less exposure" (cents: [TwoDigits; 8]) {

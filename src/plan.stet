@@ -129,8 +129,8 @@ pub fn Plan.extended(self, run: Run, size: Positive) -> Plan {
     fail problem("these aren't the invoices that the sample was drawn from")
   }
 
-  if run.invoices.any(invoice => bands.position(@bands, invoice) is none) {
-    fail problem("the plan is damaged: its bands don't cover the run")
+  if not bands.match_invoices(@bands, run.invoices) {
+    fail problem("the plan is damaged: its bands aren't the run's")
   }
 
   if not @is_drawn_from(run) {

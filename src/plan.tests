@@ -116,3 +116,39 @@ test "sampling more refuses a saved sample that isn't the run's" {
     message: "the plan is damaged: its sample isn't the run's",
   }
 }
+
+test "sampling more refuses saved bands that aren't the run's" {
+  run = run_of([1, 2, 3, 4, 40, 50, 60, 700])
+  var plan = draw(run, terms, Request { size: 5, band_limit: 2 })
+  match each(0..4) {
+    0 => plan.bands[0].count = 3
+    1 => plan.bands[0].count = 5
+    2 => plan.bands[1].total = 15
+    else => plan.bands[1].largest = 61
+  }
+
+  expect Plan.from_json(plan.to_json()).extended(run, 8) fails Problem {
+    message: "the plan is damaged: its bands aren't the run's",
+  }
+}
+
+// The claims would allow `extended` to refuse everything.
+test "a plan that was saved can always be extended, until it holds the whole run" (
+  cents: List<i16>,
+  steps: List<u8>,
+  seed: Int,
+) {
+  run = run_of([1, 1] + cents.map(units => money.Amount(Money.units(units))))
+  very_large = run.invoices.count(invoice => invoice.magnitude() >= 100)
+  request = Request { size: min(very_large + 6, run.invoices.size), very_large: 100, band_limit: 3 }
+  var plan = draw(run, Terms { ..terms, seed }, request)
+  for step in steps + [255] {
+    left = run.invoices.size - plan.drawn.size
+    if left == 0 { break }
+    size = plan.drawn.size + max(left * Int(step) / 255, 1)
+    plan = Plan.from_json(plan.to_json()).extended(run, size)
+    expect plan.bands.sum(band => plan.drawn_from(band).size) == size
+  }
+
+  expect plan.drawn.sorted_by(invoice => invoice.id[..]) == run.invoices
+}
