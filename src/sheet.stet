@@ -23,8 +23,17 @@ pub type Returns {
   listed: Set<Text> = Set(),
   pub readonly corrections: Corrections = Map(),
 }
+  // An amount is only held for an invoice that's in the sample, and whose row has been read.
+  claim every id: Text {
+    if @corrections.has(id) { @billed.has(id) and @listed.has(id) }
+  }
 
 pub fn Returns.new(drawn: [Invoice]) -> Returns {
+  claim result.corrections.is_empty() and result.listed.is_empty()
+  claim every id: Text {
+    result.billed.has(id) == drawn.any(invoice => invoice.id == id)
+  }
+
   Returns { billed: Map.of(drawn, invoice => (invoice.id, invoice.amount)) }
 }
 
@@ -33,7 +42,35 @@ pub fn Returns.add_sheet(edit self, text: Str) {
 }
 
 fn Returns.add_row(edit self, row: Row) {
+  require row.cells.size == 3
+
+  spec named = csv.unescape_formula(row.cells[0])
+  spec entered = money.parse_amount(row.cells[2])
   claim if row.cells.get(2) == "" { @corrections == old @corrections }
+
+  // A filled cell records its amount for the row's invoice, which had none. No other is touched.
+  claim if succeeds and row.cells[2] != "" {
+    entered is not none and @corrections.get(named) == entered and not (old @corrections).has(named)
+  }
+
+  claim every id: Text {
+    id == named or @corrections.get(id) == (old @corrections).get(id)
+  }
+
+  claim if fails { @corrections == old @corrections }
+
+  // A row is taken just if it's the first for a drawn invoice, has the amount that was billed,
+  // and is blank or has a correct amount.
+  claim succeeds
+    == (@billed.get(named) is some(amount)
+      and not (old @listed).has(named)
+      and money.parse_amount(row.cells[1]) == amount
+      and (row.cells[2] == "" or entered is not none))
+  claim if succeeds {
+    every id: Text { @listed.has(id) == (id == named or (old @listed).has(id)) }
+  }
+
+  claim @billed == old @billed
 
   id = csv.unescape_formula(row.cells[0])
   place = "line {row.line}: invoice {id}"

@@ -1,3 +1,4 @@
+import random
 import ./problem { Problem }
 
 test "a spreadsheet won't run an id, or drop its zeros" {
@@ -30,6 +31,43 @@ test "refuses a row that it can't trust" {
   expect refusal(["A,10,", "A,10,9"]) == "line 2: invoice A is listed twice"
   expect refusal(["A,9,9"]) == "line 2: invoice A was billed 10.00, not 9"
   expect refusal(["A,10,ok"]) == `line 2: "ok" isn't an amount such as 1234.50`
+}
+
+type Cell = missing | blank | filled(Amount)
+
+test "each invoice gets the amount on its own row, however the sheets are arranged" (
+  cells: [Cell; 5],
+  seed: Int,
+) {
+  invoices = List.filled_by(5, at => Invoice { id: "N{at}", amount: money.Money(at % 2) })
+  var rng = random.new(seed), back = Returns(invoices), order: List<Size> = [0, 1, 2, 3, 4]
+  rng.shuffle(edit order)
+  for on_sheet in order.chunks(3) {
+    var columns: List<Size> = [0, 1, 2, 3]
+    rng.shuffle(edit columns)
+    var table_rows: List<List<Text>> = [["invoice", "billed", "correct", "note"]]
+    for at in on_sheet {
+      if cells[at] is :missing { continue }
+      correct = if cells[at] is :filled(amount) { amount.text() } else { "" }
+      table_rows.push([invoices[at].id, invoices[at].amount.text(), correct, "7.00"])
+    }
+
+    back.add_sheet(table_rows.map(row => columns.map(at => row[at]).join(",")).join("\n"))
+  }
+
+  var expected: Corrections = Map()
+  for at, cell in cells {
+    if cell is :filled(amount) { expected["N{at}"] = amount }
+  }
+
+  expect back.corrections == expected
+}
+
+test "refuses a sheet that has two columns of correct amounts" {
+  var back = returns()
+  expect back.add_sheet("invoice,billed,correct,Correct\nA,10,10,9\n") fails Problem {
+    message: "two columns have the same name, on line 1",
+  }
 }
 
 table Piece  | text: Str {
