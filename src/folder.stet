@@ -47,6 +47,17 @@ pub fn Folder.read_corrections(self, plan: Plan) -> Corrections {
 // A round exists once the plan counts it, so the plan is saved last. A sheet is never replaced,
 // since it may hold someone's work, but one that an interrupted run left is reused.
 fn Folder.save_round(self, plan: Plan, new_invoices: [Invoice]) {
+  // The plan is only saved once this round's sheet is there, and lists just the new invoices.
+  claim before io.save(saved_path, saved, _) {
+    saved_path == @plan_path()
+      and saved == plan.to_json().bytes
+      and @has_sheet(plan.rounds, sheet.blank_sheet(new_invoices).bytes)
+  }
+
+  claim before io.save_new(path, _, _) { path == @sheet_path(plan.rounds) }
+  claim if succeeds { io.save returned _ }
+  claim never uses files except [files.read, io.save_new, io.sync_parent, io.save]
+
   path = @sheet_path(plan.rounds)
   text = sheet.blank_sheet(new_invoices)
   io.save_new(path, text) catch io.Error { reason: :exists, .. } {
@@ -55,4 +66,10 @@ fn Folder.save_round(self, plan: Plan, new_invoices: [Invoice]) {
   }
 
   io.save(@plan_path(), plan.to_json())
+}
+
+// The round's sheet has been saved with these contents, or was found to have them already.
+spec fn Folder.has_sheet(self, round: Int, contents: [u8]) -> Bool {
+  (any io.save_new(path, saved, _) returned _ { path == @sheet_path(round) and saved == contents })
+    or any io.read(path, _) returned found { path == @sheet_path(round) and found == contents }
 }

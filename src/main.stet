@@ -37,6 +37,22 @@ DrawOptions is cli.Cli {
   very_large as "--very-large AMOUNT"
 }
 
+// The first sheet is given the whole sample, and each later one is given just what its round added
+// to the saved plan. So the sheets list the sample between them, and no invoice twice.
+claim before Folder.save_round(_, saved, listed) {
+  billing.has_no_repeats(saved.drawn)
+    and if saved.rounds == 1 {
+      listed == saved.drawn
+    } else {
+      last Folder.read_plan returned earlier
+        and saved.rounds == earlier.rounds + 1
+        and saved.drawn == earlier.drawn + listed
+    }
+}
+
+// No file is written in any other way.
+claim never uses files except [files.read, io.make_folders, io.lock, Folder.save_round]
+
 // The other codes belong to the verdicts.
 const exit_error: u8 = 2
 

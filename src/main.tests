@@ -1,4 +1,5 @@
 // These tests run the real main on a simulated machine.
+import csv
 import server/scenarios {
   CommandResult, check_all_or_nothing, check_concurrent, read_file, run_command, write_file,
 }
@@ -235,6 +236,63 @@ test "extend adds a sheet, and the report waits for it" with scenarios {
     expect code == 0
       and text.contains("1 found, for 30.00")
       and text.contains("at 98.33% confidence")
+  })
+}
+
+// The ids and amounts on these rounds' sheets, as someone who opens them would find them.
+fn listed_on_sheets(rounds: Int) -> List<(Text, Text)> {
+  var listed = List<(Text, Text)>()
+  for round in 1..=rounds {
+    text = read_file("audit/sheet-{round}.csv") else panic("each round has a sheet")
+    for cells in csv.rows(text, ',')[1..] {
+      expect cells.size == 3 and cells[2] == ""
+      listed.push((csv.unescape_formula(cells[0]), cells[1]))
+    }
+  }
+
+  listed.sorted()
+}
+
+type SampleSize = Int where 1 <= it <= 46
+
+test "the sheets list the sample once each, whichever extensions are asked for" (
+  sizes: [SampleSize; 4],
+  seed: u8,
+) with scenarios {
+  with_tool(() => {
+    write_file("run.csv", "{run_text()}007,1\n7,1\n=7,-1\n'7,0\n\"7,\n7\",1\n")
+    _ = run_command(draw_command.replace("--seed 1", "--seed {seed}"))
+    var size = 8, rounds = 1
+    for asked in sizes[..] + [45] {
+      is_possible = size < asked <= 45
+      result = run_command("extend run.csv audit --size {asked}")
+      expect result.exit_code == if is_possible { 0 } else { 2 }
+      if is_possible { (size, rounds) = (asked, rounds + 1) }
+
+      saved = Plan.from_json(read_file("audit/plan.json") else panic("the plan was written"))
+      listed = listed_on_sheets(rounds)
+      expect listed == saved.drawn.map(invoice => (invoice.id, invoice.amount.text())).sorted()
+      expect listed.size == size and Set.of(listed.map(row => row.0)).size == size
+      expect listed.has(("big", "5000.00"))
+      expect read_file("audit/sheet-{rounds + 1}.csv") is none
+    }
+  })
+}
+
+test "a sheet that an interrupted extension left is only reused for the same invoices"
+    with scenarios {
+  with_tool(() => {
+    _ = run_command(draw_command)
+    first_plan = read_file("audit/plan.json") else panic("the plan was written")
+    _ = run_command("extend run.csv audit --size 12")
+    listed = listed_on_sheets(2)
+
+    write_file("audit/plan.json", first_plan)
+    expect run_command("extend run.csv audit --size 13")
+      == refused("audit/sheet-2.csv is in the way")
+    expect read_file("audit/plan.json") == first_plan
+    expect run_command("extend run.csv audit --size 12").exit_code == 0
+    expect listed_on_sheets(2) == listed
   })
 }
 

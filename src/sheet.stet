@@ -8,6 +8,14 @@ import ./rows { Row }
 
 // The `correct` column starts empty, so that an invoice that nobody looks at stays unchecked.
 pub fn blank_sheet(invoices: [Invoice]) -> Text {
+  // After the headings, each invoice gets one row, and there are no others.
+  claim csv.Writer.write_row.calls.size == 1 + invoices.size
+  claim every invoice in invoices {
+    any csv.Writer.write_row(_, cells) returned _ {
+      cells == [invoice.id, invoice.amount.text(), ""]
+    }
+  }
+
   var writer = csv.Writer.for_people(',', [:words], line_ending: :lf)
   writer.write_row(["invoice", "billed", "correct"])
   for invoice in invoices.sorted_by(invoice => invoice.id[..]) {

@@ -70,17 +70,22 @@ test "refuses a sheet that has two columns of correct amounts" {
   }
 }
 
-table Piece  | text: Str {
-  apostrophe | "'"
-  quote      | "\""
-  comma      | ","
-  equals     | "="
-  minus      | "-"
-  zero       | "0"
-  letter     | "é"
-  space      | " "
-  tab        | "\t"
-  newline    | "\n"
+table Piece       | text: Str {
+  apostrophe      | "'"
+  quote           | "\""
+  comma           | ","
+  equals          | "="
+  minus           | "-"
+  zero            | "0"
+  letter          | "é"
+  space           | " "
+  tab             | "\t"
+  newline         | "\n"
+  carriage_return | "\r"
+  semicolon       | ";"
+  plus            | "+"
+  at_sign         | "@"
+  byte_order_mark | "\u{feff}"
 }
 
 test "any id survives the trip through a sheet" (pieces: List<Piece>, last: Piece) {
