@@ -1,4 +1,6 @@
 // Turns the corrected amounts into findings about the whole run.
+part undercharges
+
 import ./bands
 import ./billing { Invoice }
 import ./bounds { Evidence, Range }
@@ -93,7 +95,22 @@ spec fn overcharged(invoices: [Invoice], corrections: Corrections) -> Int {
   })
 }
 
+// The checks of those among these invoices that are in the band at `home`.
+spec fn checks_in(plan: Plan, home: Int, invoices: [Invoice], corrections: Corrections) -> [Check] {
+  invoice = invoices.last() else return []
+  earlier = checks_in(plan, home, invoices[..invoices.size - 1], corrections)
+  correct = corrections.get(invoice.id) else return earlier
+  if bands.position(plan.bands, invoice) != home { return earlier }
+  earlier + [Check { invoice, correct }]
+}
+
 fn stratify(plan: Plan, corrections: Corrections) -> List<Stratum> {
+  claim result.size == plan.bands.size and every at, stratum in result {
+    stratum.band == plan.bands[at]
+      and stratum.drawn == plan.drawn.count(invoice => bands.position(plan.bands, invoice) == at)
+      and stratum.checks == checks_in(plan, at, plan.drawn, corrections)
+  }
+
   claim result.sum(stratum => overcharges_in(stratum.checks))
     == overcharged(plan.drawn, corrections)
   claim if plan.drawn.size < plan.bands.sum(band => band.count) {
@@ -105,6 +122,11 @@ fn stratify(plan: Plan, corrections: Corrections) -> List<Stratum> {
   for at, invoice in plan.drawn {
     invariant drawn.size == plan.bands.size and checks.size == plan.bands.size and drawn.sum() == at
     invariant checks.sum(overcharges_in) == overcharged(plan.drawn[..at], corrections)
+    invariant every band in 0..plan.bands.size {
+      drawn[band]
+          == plan.drawn[..at].count(each_one => bands.position(plan.bands, each_one) == band)
+        and checks[band] == checks_in(plan, band, plan.drawn[..at], corrections)
+    }
 
     home = bands.position(plan.bands, invoice) else panic("a drawn invoice is in a band")
     drawn[home] += 1

@@ -40,6 +40,20 @@ test "errors that cancel out still reject a run" {
   expect result.overcharges.count + result.undercharges.count == 200
 }
 
+test "all that's said of overcharges is the same whatever was undercharged" (errors: [i32; 16]) {
+  audit = plan.draw(phone_bills(200), terms, Request { size: 16, very_large: 1000, band_limit: 3 })
+  var with_under: Corrections = Map(), without: Corrections = Map()
+  for at, invoice in audit.drawn {
+    with_under[invoice.id] = invoice.amount - Money.units(errors[at])
+    without[invoice.id] = invoice.amount - Money.units(max(errors[at], 0))
+  }
+
+  (one, other) = (evaluate(audit, with_under), evaluate(audit, without))
+  expect one.verdict == other.verdict and one.overcharges == other.overcharges
+  expect one.projections is not none
+  expect one.projections?.overcharges == other.projections?.overcharges
+}
+
 test "a run that's checked in full has exact totals, and always gets a decision" (
   pairs: [(i16, i16); 6],
 ) {
