@@ -75,7 +75,7 @@ fn number(invoice: Invoice) -> Int {
 
 type Fault = rare_and_whole | common_and_small | flat_fee | business_only | small_and_rare_whole
 
-fn overcharge(fault: Fault, invoice: Invoice) -> Money {
+fn error_in(fault: Fault, invoice: Invoice) -> Money {
   (at, whole) = (number(invoice), Money(invoice.magnitude()))
   match fault {
     :rare_and_whole if at % 211 == 0 => whole
@@ -87,23 +87,67 @@ fn overcharge(fault: Fault, invoice: Invoice) -> Money {
   }
 }
 
+// What an audit finds if the fault overcharges its invoices, or if it undercharges them.
+fn projection(audit: Plan, fault: Fault, is_over: Bool) -> Projection {
+  sign = if is_over { 1 } else { -1 }
+  corrections = checked(audit, invoice => invoice.amount - error_in(fault, invoice) * sign)
+  all = evaluate(audit, corrections).projections else panic("all were checked")
+  if is_over { all.overcharges } else { all.undercharges }
+}
+
+// How many audits had a lower bound above the truth, and how many had an upper bound below it.
+data Misses { too_high: Int = 0, too_low: Int = 0 }
+
+// Counts one audit, which has a range for each of its rounds.
+fn Misses.add(edit self, ranges: [Range], truth: Int) {
+  if ranges.any(range => range.low > truth) { @too_high += 1 }
+  if ranges.any(range => range.high < truth) { @too_low += 1 }
+}
+
+fn Misses.most(self) -> Int { max(@too_high, @too_low) }
+
 // Each bound may be wrong in 2.5% of audits, which is 10 of these 400.
 test "over many seeds, the estimates center on the truth and the bounds hold it" {
   set_time_limit(120s)
   fault = each(Fault.all)
+  is_over = each(true, false)
   run = phone_bills(3000)
-  truth = run.invoices.sum(invoice => overcharge(fault, invoice)).units
-  var too_high = 0, too_low = 0, by_difference = 0.0, by_ratio = 0.0
+  truth = run.invoices.sum(invoice => error_in(fault, invoice)).units
+  wrong_invoices = run.invoices.count(invoice => error_in(fault, invoice) > 0)
+  var amount = Misses {}, rate = Misses {}, by_difference = 0.0, by_ratio = 0.0, likely = 0.0
   for seed in 0..400 {
     audit = plan.draw(run, Terms { ..terms, seed }, Request { size: 150 })
-    result = evaluate(audit, checked(audit, invoice => invoice.amount - overcharge(fault, invoice)))
-    over = result.projections?.overcharges else panic("all were checked")
-    if over.cents.low > truth { too_high += 1 }
-    if over.cents.high < truth { too_low += 1 }
-    by_difference += over.estimates.difference.value / 400
-    by_ratio += (over.estimates.ratio?.value else panic("something was billed")) / 400
+    found = projection(audit, fault, is_over)
+    amount.add([found.cents], truth)
+    rate.add([found.invoices], wrong_invoices)
+    by_difference += found.estimates.difference.value / 400
+    by_ratio += (found.estimates.ratio?.value else panic("something was billed")) / 400
+    likely += found.likely_invoices / 400
   }
 
-  expect too_high <= 10 and too_low <= 10
+  expect amount.most() <= 10 and rate.most() <= 10
   expect 0.85 < by_difference / F64(truth) < 1.15 and 0.85 < by_ratio / F64(truth) < 1.15
+  expect 0.85 < likely / F64(wrong_invoices) < 1.15
+}
+
+// The smallest bills are the most thinly sampled. Here some of them left out far more than they
+// billed, which the bounds on the amount don't allow for.
+test "the bounds on a rate hold however large the errors are" {
+  set_time_limit(120s)
+  run = phone_bills(3000)
+  wrong_invoices = run.invoices.count(lacks_a_charge)
+  var rate = Misses {}
+  for seed in 0..400 {
+    audit = plan.draw(run, Terms { ..terms, seed }, Request { size: 150 })
+    corrections =
+      checked(audit, invoice => if lacks_a_charge(invoice) { 500 } else { invoice.amount })
+    all = evaluate(audit, corrections).projections else panic("all were checked")
+    rate.add([all.undercharges.invoices], wrong_invoices)
+  }
+
+  expect rate.most() <= 10
+}
+
+fn lacks_a_charge(invoice: Invoice) -> Bool {
+  invoice.magnitude() < 25 and number(invoice) % 2 == 0
 }
