@@ -151,3 +151,32 @@ test "the bounds on a rate hold however large the errors are" {
 fn lacks_a_charge(invoice: Invoice) -> Bool {
   invoice.magnitude() < 25 and number(invoice) % 2 == 0
 }
+
+// The tolerance is a cent below the truth, so every acceptance is wrong. The sample is doubled
+// whatever it shows, which gives each audit three chances. 5% is 10 of these 200.
+test "over several rounds, a run is seldom wrongly accepted, and a bound seldom misses" {
+  set_time_limit(120s)
+  fault = each(Fault.all)
+  run = phone_bills(3000)
+  truth = run.invoices.sum(invoice => error_in(fault, invoice))
+  wrong_invoices = run.invoices.count(invoice => error_in(fault, invoice) > 0)
+  var accepted = 0, amount = Misses {}, rate = Misses {}
+  for seed in 0..200 {
+    var audit =
+      plan.draw(run, Terms { ..terms, seed, tolerance: truth - 0.01 }, Request { size: 100 })
+    var results = List<Evaluation>()
+    for size in [100, 200, 400] {
+      if size > audit.drawn.size { audit = audit.extended(run, size) }
+      results.push(
+        evaluate(audit, checked(audit, invoice => invoice.amount - error_in(fault, invoice)))
+      )
+    }
+
+    if results.any(result => result.verdict is :accept) { accepted += 1 }
+    found = results.map(result => result.projections?.overcharges else panic("all were checked"))
+    amount.add(found.map(round => round.cents), truth.units)
+    rate.add(found.map(round => round.invoices), wrong_invoices)
+  }
+
+  expect accepted <= 10 and amount.most() <= 10 and rate.most() <= 10
+}
