@@ -27,6 +27,8 @@ pub fn are_distinct(invoices: [Invoice]) -> Bool {
 // The invoices are in order of their ids, so the order of a file's rows can't affect a sample.
 pub type Run { pub readonly invoices: List<Invoice>, pub readonly total_magnitude: Money }
   claim has_no_repeats(@invoices)
+  claim every at in 1..@invoices.size { @invoices[at - 1].id < @invoices[at].id }
+  claim @total_magnitude.units == @invoices.sum(invoice => invoice.amount.units.abs())
 
 pub fn Run.new(take invoices: List<Invoice>) -> Run {
   claim if succeeds { is_permutation(result.invoices, old invoices) }
@@ -41,6 +43,13 @@ pub fn Run.new(take invoices: List<Invoice>) -> Run {
   cents = Int.of(invoices.sum(invoice => i128(invoice.magnitude().units)))
     else fail problem("the amounts are too large to add up")
   Run { invoices, total_magnitude: Money.units(cents) }
+}
+
+// A draw uses nothing but its arguments, so this is why the same invoices give the same sample.
+pub proof fn order_is_ignored(one: List<Invoice>, other: List<Invoice>) {
+  require is_permutation(one, other)
+
+  claim if Run(one) returns a and Run(other) returns b { a == b }
 }
 
 // A hash that changes if any id or amount does.

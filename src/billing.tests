@@ -32,3 +32,9 @@ test "damaged input is read or refused" (position: u16, new_byte: u8?) {
   if new_byte is some(byte) { input[at] = byte } else { input.truncate(at) }
   _ = refusal(input.utf8_lossy())
 }
+
+// Saved plans hold the fingerprint, so they couldn't be extended if it were worked out differently.
+test "the fingerprint is the SHA-256 of each id and amount" {
+  expect read_run("invoice,amount\nB,-2.5\nA,1\n").fingerprint()
+    == "530ab4145273e3dec6fa2efe49ba813449e23d525a8b00078d4f1c0d7b018122"
+}

@@ -259,6 +259,7 @@ test "the sheets list the sample once each, whichever extensions are asked for" 
   sizes: [SampleSize; 4],
   seed: u8,
 ) with scenarios {
+  set_time_limit(120s)
   with_tool(() => {
     write_file("run.csv", "{run_text()}007,1\n7,1\n=7,-1\n'7,0\n\"7,\n7\",1\n")
     _ = run_command(draw_command.replace("--seed 1", "--seed {seed}"))
@@ -293,6 +294,15 @@ test "a sheet that an interrupted extension left is only reused for the same inv
     expect read_file("audit/plan.json") == first_plan
     expect run_command("extend run.csv audit --size 12").exit_code == 0
     expect listed_on_sheets(2) == listed
+  })
+}
+
+test "a seed gives the same second round in every release" with scenarios {
+  with_tool(() => {
+    _ = run_command(draw_command)
+    _ = run_command("extend run.csv audit --size 15")
+    text = read_file("audit/sheet-2.csv") else panic("the sheet was written")
+    expect csv.rows(text, ',')[1..].map(cells => cells[0]).join(" ") == "m1 m2 m5 m7 s0 s15 s17"
   })
 }
 

@@ -82,12 +82,20 @@ fn Plan.is_drawn_from(self, run: Run) -> Bool {
     and run.invoices.all(invoice => invoice.magnitude() < @very_large or drawn.has(invoice))
 }
 
-pub fn draw(run: Run, terms: Terms, request: Request) -> Plan {
+pub fn draw(run: Run, terms: Terms, request: Request) -> Plan uses nothing {
   claim if succeeds {
     result.drawn.size == request.size and result.is_sample_of(run)
   }
 
   claim if succeeds and request.very_large is some(chosen) { result.very_large == chosen }
+  claim if succeeds { result.terms == terms and result.rounds == 1 }
+
+  // By default, an amount is very large just if it's at least the run's total over the size.
+  claim if succeeds and request.very_large is none {
+    every cents: Positive {
+      (cents >= result.very_large.units) == (cents * request.size >= run.total_magnitude.units)
+    }
+  }
 
   size = request.size
   check_size(run, size)
@@ -112,7 +120,7 @@ pub fn draw(run: Run, terms: Terms, request: Request) -> Plan {
 
 // Draws another round, which brings the sample to `size` in all. The shares don't depend on what
 // has been found, since that would bias the estimates.
-pub fn Plan.extended(self, run: Run, size: Positive) -> Plan {
+pub fn Plan.extended(self, run: Run, size: Positive) -> Plan uses nothing {
   claim if succeeds {
     result.drawn.size == size and result.drawn[..@drawn.size] == @drawn
   }
