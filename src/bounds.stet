@@ -5,7 +5,7 @@
 // errors are given the first steps, and the upper bound adds the largest error that could be
 // hiding.
 import ./distributions { Tail }
-import ./strata { Measure, Stratum, overcharges_in }
+import ./strata { Measure, Stratum, overcharges_in, undercharges_in }
 
 // What one band's sample says about its errors, which are never negative. No error among the
 // invoices that weren't drawn is taken to be above `cap`.
@@ -20,6 +20,10 @@ pub fn gather(strata: [Stratum], direction: Measure) -> List<Evidence> {
     found(result) == strata.sum(stratum => overcharges_in(stratum.checks))
   }
 
+  claim if direction is :undercharge {
+    found(result) == strata.sum(stratum => undercharges_in(stratum.checks))
+  }
+
   claim result.any(band => band.drawn < band.count)
     == strata.any(stratum => stratum.drawn < stratum.band.count)
 
@@ -29,6 +33,7 @@ pub fn gather(strata: [Stratum], direction: Measure) -> List<Evidence> {
 fn amounts(stratum: Stratum, direction: Measure) -> Evidence {
   require direction is not :net
   claim if direction is :overcharge { result.errors.sum() == overcharges_in(stratum.checks) }
+  claim if direction is :undercharge { result.errors.sum() == undercharges_in(stratum.checks) }
 
   errors = stratum.checks.map(check => Size(check.error(direction))).filter(cents => cents > 0)
   cap = max(stratum.band.largest.units, errors.max() else 0)

@@ -8,7 +8,7 @@ import ./distributions { Tail }
 import ./estimates { Estimate }
 import ./money { Amount }
 import ./plan { Plan }
-import ./strata { Check, Measure, Stratum, overcharges_in }
+import ./strata { Check, Measure, Stratum, overcharges_in, undercharges_in }
 import ./verdict { Verdict }
 
 // The correct amount of each invoice that has been checked, by its id.
@@ -47,6 +47,10 @@ pub fn evaluate(plan: Plan, corrections: Corrections) -> Evaluation {
 
   claim (result.verdict is :reject)
     == (result.overcharges.run_at_least > plan.terms.tolerance.units)
+
+  // The totals found are those of the checked invoices, and neither is netted against the other.
+  claim result.overcharges.cents == overcharged(plan.drawn, corrections)
+  claim result.undercharges.cents == undercharged(plan.drawn, corrections)
 
   // Undercharges never hide overcharges.
   claim if overcharged(plan.drawn, corrections) > plan.terms.tolerance.units {
@@ -95,6 +99,13 @@ spec fn overcharged(invoices: [Invoice], corrections: Corrections) -> Int {
   })
 }
 
+spec fn undercharged(invoices: [Invoice], corrections: Corrections) -> Int {
+  invoices.sum(invoice => match corrections.get(invoice.id) {
+    some(correct) if correct > invoice.amount => correct.units - invoice.amount.units
+    else => 0
+  })
+}
+
 // The checks of those among these invoices that are in the band at `home`.
 spec fn checks_in(plan: Plan, home: Int, invoices: [Invoice], corrections: Corrections) -> [Check] {
   invoice = invoices.last() else return []
@@ -113,6 +124,8 @@ fn stratify(plan: Plan, corrections: Corrections) -> List<Stratum> {
 
   claim result.sum(stratum => overcharges_in(stratum.checks))
     == overcharged(plan.drawn, corrections)
+  claim result.sum(stratum => undercharges_in(stratum.checks))
+    == undercharged(plan.drawn, corrections)
   claim if plan.drawn.size < plan.bands.sum(band => band.count) {
     result.any(stratum => stratum.drawn < stratum.band.count)
   }
@@ -122,6 +135,7 @@ fn stratify(plan: Plan, corrections: Corrections) -> List<Stratum> {
   for at, invoice in plan.drawn {
     invariant drawn.size == plan.bands.size and checks.size == plan.bands.size and drawn.sum() == at
     invariant checks.sum(overcharges_in) == overcharged(plan.drawn[..at], corrections)
+    invariant checks.sum(undercharges_in) == undercharged(plan.drawn[..at], corrections)
     invariant every band in 0..plan.bands.size {
       drawn[band]
           == plan.drawn[..at].count(each_one => bands.position(plan.bands, each_one) == band)

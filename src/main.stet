@@ -89,6 +89,14 @@ fn print_round(folder: Folder, audit: Plan) {
 }
 
 fn print_report(folder: Folder) -> u8 {
+  // A script can take 0 to mean that the run was accepted, with an amount for every drawn invoice.
+  claim if succeeds and result == 0 {
+    last Folder.read_plan returned saved
+      and last Folder.read_corrections returned entered
+      and saved.drawn.all(invoice => entered.has(invoice.id))
+      and evaluation.evaluate(saved, entered).verdict is :accept
+  }
+
   audit = folder.read_plan()
   findings = evaluation.evaluate(audit, folder.read_corrections(audit))
   io.write_stdout(report.describe_evaluation(audit, findings))

@@ -23,6 +23,10 @@ pub spec fn overcharges_in(checks: [Check]) -> Int {
   checks.sum(check => max(check.invoice.amount.units - check.correct.units, 0))
 }
 
+pub spec fn undercharges_in(checks: [Check]) -> Int {
+  checks.sum(check => max(check.correct.units - check.invoice.amount.units, 0))
+}
+
 // `drawn` of the band's invoices are in the sample. Those that are unchecked aren't in `checks`.
 pub data Stratum { band: Band, drawn: Size, checks: List<Check> }
   where checks.size <= drawn, 1 <= drawn <= band.count

@@ -1,0 +1,18 @@
+import ./evaluation { Corrections }
+import ./plan { Request }
+import ./samples { run_of, terms }
+
+// One invoice in 25,000 is 0.004%, which would be 0.00% if it were rounded to the nearest.
+test "a rate that could be a single invoice isn't shown as zero" {
+  run = run_of(List.filled(25_000, 10))
+  audit = plan.draw(run, terms, Request { size: 24_999 })
+  var corrections: Corrections = Map.of(audit.drawn, invoice => (invoice.id, invoice.amount))
+  clean = describe_evaluation(audit, evaluation.evaluate(audit, corrections))
+  expect clean.count("They could affect up to 0.01% of invoices, and come to as much as 10.00.")
+    == 2
+
+  corrections[audit.drawn[0].id] = 9
+  one_error = describe_evaluation(audit, evaluation.evaluate(audit, corrections))
+  rates = one_error.lines().first_where(line => line.contains("Error rate")) else ""
+  expect rates.words().list() == ["Error", "rate", "0.01%", "0.00%", "0.01%"]
+}
