@@ -19,6 +19,7 @@
 5. Finding no errors never tells me that the error rate is zero.
 6. Undercharges never hide overcharges.
 7. The same invoices, options and seed always give the same sample.
+8. Between them, the sheets that I'm given list exactly the sample, once each.
 
 ## Other rules
 - An amount has a point and no separators, at most two decimal places and at most 15 digits. It may
@@ -31,12 +32,14 @@
 - Bands are cut only where an amount's first two digits change. By default there's one for each ten
   places in the sample, up to ten.
 - The seed, tolerance, confidence, bands and very large amount are fixed by the first draw.
-- A sample can be extended whatever its verdict, but only from the very same invoices.
+- A sample can be extended whatever its verdict, but only from the very same invoices. A saved
+  plan whose bands or sample don't match them is refused as damaged.
 - A sheet's rows and columns may be reordered, and columns added. A missing row is unchecked. A row
   that's repeated, isn't in the sample or has a different billed amount is refused, and so is a
   missing sheet.
 - An invoice that can't be checked stays unchecked. Entering 0 counts it as wholly overcharged.
-- An audit or a sheet is never overwritten.
+- An audit or a sheet is never overwritten. An interrupted command may leave a sheet that the plan
+  doesn't count yet. The same command reuses it, and one that would draw differently is refused.
 - A bound that the sample can't give is shown as n/a. If no error of a kind is found, only its upper
   bounds are shown. If the whole run is checked, only the totals found are.
 - A lower bound on overcharges or undercharges isn't shown below what was found, unless the

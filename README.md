@@ -75,23 +75,49 @@ Any command exits with 2 if it can't do its job.
 
 ## What's proved, and what's tested
 
-Proved:
-- The bands' allocations add up exactly to what's being shared, and a sample that's drawn or
-  extended has exactly the size that was asked for.
-- It holds only the run's invoices, none of them twice, and every very large one. Extending it keeps
-  all that was drawn.
-- A blank `correct` cell records no amount. Unless every drawn invoice has an amount, there are no
-  estimates or upper bounds, and the run isn't accepted.
-- Unless the whole run was drawn, the upper bounds on how many invoices are overcharged and
-  undercharged are each at least one, and one invoice never rounds up to 0%.
-- If the overcharges found are above the tolerance, the run is rejected, whatever was undercharged.
+Proved, with where each proof stops:
+- **The sample.** The bands' allocations add up exactly to what's being shared, and a sample that's
+  drawn or extended has exactly the size that was asked for. It holds only the run's invoices, none
+  of them twice, and every very large one. Reading the run's CSV, and that each band gets its own
+  allocation, are only tested.
+- **Repeating a draw.** A draw uses only the invoices, the options and the seed, and the order of
+  the invoices makes no difference.
+- **Extending.** It keeps all that was drawn, and the seed, tolerance, confidence, very large amount
+  and bands. It only succeeds if the saved sample is one of this run, which it checks on every call.
+- **Writing the sheets.** The first sheet gets one row for each invoice in the sample, and each
+  later one gets one for each invoice that its round added, with the billed amount and a blank
+  `correct` cell. The plan is only saved once that sheet is there. Turning those rows into CSV is
+  only tested, and a sheet can be edited afterward.
+- **Reading a row.** A blank `correct` cell records no amount. A filled one records its amount for
+  that row's invoice alone. A row is refused just if it's a repeat, isn't in the sample, has a
+  different billed amount or has a cell that should be an amount and isn't. Finding the cells in the
+  file, and reading an id or an amount from one, are only tested.
+- **Unchecked invoices.** Unless every drawn invoice has an amount, there are no estimates or upper
+  bounds, the run isn't accepted, and `report` doesn't exit with 0.
+- **No errors found.** Unless the whole run was drawn, the upper bounds on how many invoices are
+  overcharged and undercharged are each at least one, and one invoice never rounds up to 0%. That
+  the report rounds those bounds up is only tested.
+- **Undercharges.** The overcharges and the undercharges found are each the exact total over the
+  checked invoices, and overcharges above the tolerance reject the run. The verdict, and the
+  conservative bounds on the overcharges' amount and rate, are the same whatever was undercharged.
+  That the overcharges' difference and ratio estimates are the same too is only tested.
 
 Only tested:
-- The statistics: that the bands and the allocation are the best ones (against brute force), that
-  every choice is equally likely, and the estimates and bounds (against worked examples, published
-  tables, and 2,000 simulated one-round audits whose truth is known).
-- That a draw is refused only when it should be, and that it's repeatable.
-- Reading and writing the files, the report's text and the suggested sizes.
-- That a crash, or two commands at once, can't leave half a round.
+- That the bands and the allocation are the best ones (against brute force), and that every choice
+  is equally likely.
+- The estimates and bounds, against worked examples and published tables.
+- How often the conservative bounds miss the truth. For five kinds of fault, 2,000 simulated
+  one-round audits try the amount and the rate of both overcharges and undercharges, and 1,000
+  three-round audits try those of overcharges. Undercharges that are larger than their band's
+  invoices are only tried against the bounds on the rate.
+- That the risk of wrongly accepting stays within 5% over several rounds. Besides those audits, it's
+  worked out exactly for a run of equal bills, and an auditor who sizes each of six rounds so as to
+  accept it.
+- That a draw or an extension is refused only when it should be.
+- Reading and writing plan.json, the report's text and the suggested sizes.
+- That a crash, or two commands at once, can't leave half a round in the plan.
 
-A saved plan is checked for consistency each time it's read. It isn't protected against tampering.
+Checked at run time:
+- A saved plan is checked for consistency each time it's read, and `extend` also checks its bands
+  and its sample against the run. `report` isn't given the run, so it believes a consistent plan.
+  Nothing protects a plan against tampering, such as a changed tolerance.
