@@ -1,7 +1,8 @@
 // These tests run the real main on a simulated machine.
 import csv
 import server/scenarios {
-  CommandResult, check_all_or_nothing, check_concurrent, read_file, run_command, write_file,
+  CommandResult, check_all_or_nothing, check_concurrent, read_file, remove_file, run_command,
+  write_file,
 }
 
 // Thirty bills of 10.00 to 39.00, nine of 300.00 to 380.00 and one of 5,000.00.
@@ -294,6 +295,29 @@ test "a sheet that an interrupted extension left is only reused for the same inv
     expect read_file("audit/plan.json") == first_plan
     expect run_command("extend run.csv audit --size 12").exit_code == 0
     expect listed_on_sheets(2) == listed
+  })
+}
+
+test "a run isn't accepted over a filled sheet that an older plan doesn't count" with scenarios {
+  with_tool(() => {
+    _ = run_command(draw_command.replace("1000", "3000"))
+    fill_in("audit/sheet-1.csv")
+    first_plan = read_file("audit/plan.json") else panic("the plan was written")
+    _ = run_command("extend run.csv audit --size 15")
+    fill_in("audit/sheet-2.csv", [("m1", "-3000")])
+    expect report().0 == 1
+
+    write_file("audit/plan.json", first_plan)
+    expect run_command("report audit") == refused(
+      "audit/sheet-2.csv: it has amounts, but plan.json doesn't count it. "
+        + "Move it aside, repeat the extend that wrote it, and put it back"
+    )
+
+    filled = read_file("audit/sheet-2.csv") else panic("the sheet was left alone")
+    remove_file("audit/sheet-2.csv")
+    _ = run_command("extend run.csv audit --size 15")
+    write_file("audit/sheet-2.csv", filled)
+    expect report().0 == 1
   })
 }
 
