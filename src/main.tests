@@ -321,6 +321,43 @@ test "a run isn't accepted over a filled sheet that an older plan doesn't count"
   })
 }
 
+type LaterSheet = missing | blank | overcharged
+
+test "a report counts every overcharge on the folder's sheets, or is refused" with scenarios {
+  set_time_limit(120s)
+  later = [each(LaterSheet.all), each(LaterSheet.all)]
+  with_tool(() => {
+    var plans = List<Text>()
+    for command in [
+      draw_command,
+      "extend run.csv audit --size 12",
+      "extend run.csv audit --size 15",
+    ] {
+      _ = run_command(command)
+      plans.push(read_file("audit/plan.json") else panic("the plan was written"))
+    }
+
+    for at, state in later {
+      path = "audit/sheet-{at + 2}.csv"
+      last_row = read_file(path)?.lines().last() else panic("the sheet has a row")
+      if state is :missing { remove_file(path) }
+      if state is :overcharged { write_file(path, "invoice,billed,correct\n{last_row}0\n") }
+    }
+
+    for extensions, saved in plans {
+      write_file("audit/plan.json", saved)
+      result = run_command("report audit")
+      if later[..extensions].has(:missing) or later[extensions..].has(:overcharged) {
+        expect result.exit_code == 2 and result.stdout == ""
+      } else {
+        count = later[..].count(state => state is :overcharged)
+        found = if count == 0 { "none" } else { "{count}" }
+        expect result.stdout.contains("Overcharges so far: {found} found")
+      }
+    }
+  })
+}
+
 test "a seed gives the same second round in every release" with scenarios {
   with_tool(() => {
     _ = run_command(draw_command)
