@@ -39,7 +39,8 @@
   missing sheet.
 - An invoice that can't be checked stays unchecked. Entering 0 counts it as wholly overcharged.
 - An audit or a sheet is never overwritten. An interrupted command may leave a sheet that the plan
-  doesn't count yet. The same command reuses it, and one that would draw differently is refused.
+  doesn't count yet. While it's untouched, the same command reuses it, and one that would draw
+  differently is refused. Once it has amounts, a report is refused until the plan counts it.
 - A bound that the sample can't give is shown as n/a. If no error of a kind is found, only its upper
   bounds are shown. If the whole run is checked, only the totals found are.
 - A lower bound on overcharges or undercharges isn't shown below what was found, unless the

@@ -12,6 +12,14 @@ pub fn Folder.sheet_name(self, round: Int) -> Text { "{@name}/sheet-{round}.csv"
 
 fn Folder.sheet_path(self, round: Int) -> Path { "{@path}/sheet-{round}.csv" }
 
+fn round_of_sheet(file_name: Str) -> Int? {
+  round = try file_name.trim_prefix("sheet-").trim_suffix(".csv").to_int()
+  if file_name == "sheet-{round}.csv" { round } else { none }
+}
+
+expect round_of_sheet("sheet-12.csv") == 12
+expect round_of_sheet(each("sheet-02.csv", "sheet-2 (copy).csv", "sheet-2.xlsx", "2.csv")) is none
+
 fn Folder.plan_path(self) -> Path { "{@path}/plan.json" }
 
 pub fn Folder.start(self, plan: Plan) {
@@ -35,6 +43,7 @@ pub fn Folder.read_plan(self) -> Plan {
 }
 
 pub fn Folder.read_corrections(self, plan: Plan) -> Corrections {
+  @check_uncounted_sheets(plan)
   var returns = sheet.Returns(plan.drawn)
   for round in 1..=plan.rounds {
     text = io.read_text(@sheet_path(round))
@@ -42,6 +51,22 @@ pub fn Folder.read_corrections(self, plan: Plan) -> Corrections {
   }
 
   returns.corrections
+}
+
+// An interrupted extension, or a plan that was put back from a backup, leaves sheets that the plan
+// doesn't count. A report may pass over them, but not over what someone has found and entered.
+fn Folder.check_uncounted_sheets(self, plan: Plan) {
+  for round in io.list_names(@path).filter_map(name => round_of_sheet(name)) {
+    if round <= plan.rounds { continue }
+    text = io.read_text(@sheet_path(round))
+    is_blank = sheet.is_blank(text) catch e { fail problem("{@sheet_name(round)}: {e.message}") }
+    if not is_blank {
+      fail problem(
+        "{@sheet_name(round)}: it has amounts, but plan.json doesn't count it. "
+          + "Move it aside, repeat the extend that wrote it, and put it back"
+      )
+    }
+  }
 }
 
 // A round exists once the plan counts it, so the plan is saved last. A sheet is never replaced,

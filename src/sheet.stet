@@ -25,6 +25,13 @@ pub fn blank_sheet(invoices: [Invoice]) -> Text {
   "\u{feff}{writer.take_text()}"  // Excel needs this mark to read UTF-8.
 }
 
+// Whether nobody has entered anything in the `correct` column.
+pub fn is_blank(text: Str) -> Bool {
+  var entries = 0
+  rows.each_row(text, ["correct"], row => if not row.cells[0].is_empty() { entries += 1 })
+  entries == 0
+}
+
 // What has come back so far, from any number of sheets.
 pub type Returns {
   billed: Map<Text, Amount>,
