@@ -218,6 +218,19 @@ test "report names the file that's wrong" with scenarios {
   })
 }
 
+test "report doesn't accept a run because a band's count was damaged" with scenarios {
+  with_tool(() => {
+    _ = run_command(draw_command.replace("1000", "2000"))
+    fill_in("audit/sheet-1.csv")
+    expect report().0 == 3
+
+    saved = read_file("audit/plan.json") else panic("the plan was written")
+    write_file("audit/plan.json", saved.replace(`"count": 30`, `"count": 3`))
+    expect run_command("report audit")
+      == refused("audit/plan.json is damaged: it has changed since it was saved")
+  })
+}
+
 test "an interrupted draw leaves a whole audit or none" with scenarios {
   with_tool(() => check_all_or_nothing(draw_command, reads: ["report audit"]))
 }
