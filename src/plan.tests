@@ -75,6 +75,20 @@ test "a saved plan that has been changed is refused" {
   }
 }
 
+test "a saved plan with any character lost, added or changed reads as it was, or is refused" {
+  set_time_limit(120s)
+  run = run_of([1, 2, 3, 40, 50, 60, 700])
+  plan = draw(run, terms, Request { size: 5, band_limit: 2 }).extended(run, 6)
+  text = plan.to_json()
+  replacement = each("", "0", "1", "9", "-", "x")
+  lost = each(0, 1)
+  for at in 0..text.size {
+    damaged = "{text[..at]}{replacement}{text[at + lost..]}"
+    read_back = Plan.from_json(damaged) catch _ { continue }
+    expect read_back == plan
+  }
+}
+
 test "sampling more keeps the sample, and shares it as one larger draw would" {
   run = phone_bills(2000)
   request = Request { size: 100, very_large: 1500, band_limit: 5 }
