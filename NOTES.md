@@ -34,6 +34,8 @@
 - The seed, tolerance, confidence, bands and very large amount are fixed by the first draw.
 - A sample can be extended whatever its verdict, but only from the very same invoices. A saved
   plan whose bands or sample don't match them is refused as damaged.
+- A plan whose values have changed since it was saved is refused as damaged. One from before plans
+  had a checksum is still read, and gains one when it's extended.
 - A sheet's rows and columns may be reordered, and columns added. A missing row is unchecked. A row
   that's repeated, isn't in the sample or has a different billed amount is refused, and so is a
   missing sheet.

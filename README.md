@@ -118,6 +118,6 @@ Only tested:
 - That a crash, or two commands at once, can't leave half a round in the plan.
 
 Checked at run time:
-- A saved plan is checked for consistency each time it's read, and `extend` also checks its bands
-  and its sample against the run. `report` isn't given the run, so it believes a consistent plan.
-  Nothing protects a plan against tampering, such as a changed tolerance.
+- A saved plan is checked against its checksum, and for consistency, each time it's read. `extend`
+  also checks its bands and its sample against the run. That catches damage, but not someone who
+  changes a plan and also removes or recomputes its checksum.

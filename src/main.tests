@@ -380,11 +380,16 @@ test "a seed gives the same second round in every release" with scenarios {
   })
 }
 
+// The plan as it was saved before plans had checksums.
+fn without_checksum(saved: Str) -> Text {
+  saved.lines().filter(line => not line.contains(`"checksum"`)).join("\n")
+}
+
 test "extend doesn't draw an invoice again if its id was damaged in the plan" with scenarios {
   with_tool(() => {
     _ = run_command(draw_command)
     saved = read_file("audit/plan.json") else panic("the plan was written")
-    write_file("audit/plan.json", saved.replace(`"big"`, `"bug"`))
+    write_file("audit/plan.json", without_checksum(saved).replace(`"big"`, `"bug"`))
     expect run_command("extend run.csv audit --size 40")
       == refused("the plan is damaged: its sample isn't the run's")
     expect read_file("audit/sheet-2.csv") is none

@@ -1,6 +1,9 @@
 // The plan of an audit: its terms, its bands and the invoices that have been drawn.
+import codec
+import format { Flat }
 import json { Json }
 import random
+import sha256
 import ./bands { Band }
 import ./billing { Invoice, Run, has_no_repeats }
 import ./money { Money }
@@ -30,12 +33,27 @@ pub data Plan {
 
 pub Plan is Json { is_saved = true }
 
-pub fn Plan.to_json(self) -> Text { "{json.pretty(json.encode(self))}\n" }
+// What plan.json holds. The earliest plans have no checksum.
+data PlanFile { checksum: Text?, plan: Flat<Plan> }
+
+PlanFile is Json { is_saved = true }
+
+// This hashes the values and not the file, whose layout and line endings may change in transit.
+fn Plan.checksum(self) -> Text { codec.hex(sha256.sha256(json.encode(self))) }
+
+pub fn Plan.to_json(self) -> Text {
+  "{json.pretty(json.encode(PlanFile { checksum: @checksum(), plan: Flat(self) }))}\n"
+}
 
 pub fn Plan.from_json(text: Str) -> Plan {
   claim if succeeds { has_no_repeats(result.drawn) }
 
-  plan = json.decode<Plan>(text) catch e { fail problem("{e}") }
+  file = json.decode<PlanFile>(text) catch e { fail problem("{e}") }
+  plan = file.plan.value
+  if file.checksum is some(checksum) and checksum != plan.checksum() {
+    fail problem("it has changed since it was saved")
+  }
+
   if not plan.is_consistent() { fail problem("the bands and the sample don't agree") }
   plan
 }

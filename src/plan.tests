@@ -89,6 +89,19 @@ test "a saved plan with any character lost, added or changed reads as it was, or
   }
 }
 
+// Audits that are under way would be refused if the checksum were worked out differently.
+test "a plan from an earlier release is read, with or without a checksum" {
+  checksum =
+    each("", `"checksum": "b152476c9bdec7c5d7d107c4c2bbb51ddde2ed1c35cd3638f29c108e14abe878",`)
+  fields = [
+    `"terms": {"seed": 7, "tolerance": 1000, "confidence": 95.0}, "run_fingerprint": "f",`,
+    `"very_large": 5, "bands": [{"smallest": 5, "largest": 5, "count": 1, "total": 5}],`,
+    `"rounds": 1, "drawn": [{"id": "é", "amount": -5}]`,
+  ]
+  plan = Plan.from_json("\{{checksum}{fields.join("\r\n")}}")
+  expect plan.terms == terms and plan.drawn == [Invoice { id: "é", amount: -5 }]
+}
+
 test "sampling more keeps the sample, and shares it as one larger draw would" {
   run = phone_bills(2000)
   request = Request { size: 100, very_large: 1500, band_limit: 5 }
