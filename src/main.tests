@@ -218,6 +218,19 @@ test "report names the file that's wrong" with scenarios {
   })
 }
 
+test "five thousand with a point for a separator isn't taken as five" with scenarios {
+  with_tool(() => {
+    misfit = "has to be an amount such as 1234.50 (see --help)"
+    expect run_command(draw_command.replace("1000", "5.000")) == refused("--tolerance {misfit}")
+    expect run_command("{draw_command} --very-large 5.000") == refused("--very-large {misfit}")
+
+    _ = run_command(draw_command)
+    fill_in("audit/sheet-1.csv", [("big", "5.000")])
+    expect run_command("report audit")
+      == refused(`audit/sheet-1.csv: line 2: "5.000" isn't an amount such as 1234.50`)
+  })
+}
+
 test "report doesn't accept a run because a band's count was damaged" with scenarios {
   with_tool(() => {
     _ = run_command(draw_command.replace("1000", "2000"))
