@@ -28,3 +28,18 @@ expect format(-1234567.8) == "-1,234,567.80"
 test "both ways of formatting agree" (cents: Int) {
   expect format_cents(cents) == format(Money.units(cents))
 }
+
+test "a number with separators, or more than two places, is never read as an amount" {
+  sign = each("", "-")
+  whole = each("", "0", "5", "120")
+  separator = each(".", ",", " ", "'", "_")
+  for thousandths in 0..1000 {
+    for ending in ["", "0", ".50", ",50"] {
+      expect parse_amount("{sign}{whole}{separator}{thousandths.zero_pad(3)}{ending}") is none
+    }
+  }
+}
+
+test "an amount is read exactly, with or without its trailing zeros" (amount: Amount) {
+  expect parse_amount(each(amount.text(), amount.text().without_trailing_zeros())) == amount
+}
