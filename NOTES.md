@@ -22,8 +22,9 @@
 8. Between them, the sheets that I'm given list exactly the sample, once each.
 
 ## Other rules
-- An amount has a point and no separators, at most two decimal places and at most 15 digits. It may
-  be zero or negative. One that doesn't fit is refused, and never rounded or skipped.
+- An amount, in a file or an option, has a point and no separators, at most two decimal places and
+  at most 15 digits. An invoice's may be zero or negative. One that doesn't fit, such as 5.000 or
+  1e6, is refused, and never rounded or skipped.
 - A credit is banded, totaled and judged very large by its size without the sign. A credit that was
   too small is an overcharge.
 - Ids are compared exactly, apart from spaces around them. A run that repeats one is refused.

@@ -4,7 +4,8 @@ import system
 import ./billing
 import ./evaluation
 import ./folder { Folder }
-import ./plan { Confidence, Plan, Positive, Request, Terms, Threshold, Tolerance }
+import ./money { AmountOption }
+import ./plan { Confidence, Plan, Positive, Request, Terms }
 import ./problem { Problem, problem }
 import ./report
 
@@ -15,13 +16,16 @@ type Command =
   // draw more invoices, onto a new sheet
   | extend(invoices: cli.File, audit: cli.File, ExtendOptions)
 
+type ToleranceOption = AmountOption where it.amount >= 0, "can't be negative"
+type ThresholdOption = AmountOption where it.amount > 0, "must be above 0"
+
 data DrawOptions {
-  size: Positive,               // how many invoices to draw
-  seed: Int,                    // the same seed draws the same sample
-  tolerance: Tolerance,         // the most overcharging that's acceptable across the run
-  confidence: Confidence = 95,  // how sure a verdict has to be, from 50 to 99.99
-  very_large: Threshold?,       // draw every invoice of this amount or more (default: total / size)
-  bands: Positive?,             // the most bands for the other invoices (default: up to 10)
+  size: Positive,                // how many invoices to draw
+  seed: Int,                     // the same seed draws the same sample
+  tolerance: ToleranceOption,    // the most overcharging that's acceptable across the run
+  confidence: Confidence = 95,   // how sure a verdict has to be, from 50 to 99.99
+  very_large: ThresholdOption?,  // draw each invoice of this amount or more (default: total / size)
+  bands: Positive?,              // the most bands for the other invoices (default: up to 10)
 }
 
 data ExtendOptions {
@@ -66,10 +70,15 @@ fn folder_at(file: cli.File) -> Folder {
 }
 
 fn draw(invoices: cli.File, folder: Folder, options: DrawOptions) -> u8 {
-  terms = Terms { seed: options.seed, tolerance: options.tolerance, confidence: options.confidence }
+  terms = Terms {
+    seed: options.seed,
+    tolerance: options.tolerance.amount,
+    confidence: options.confidence,
+  }
+
   request = Request {
     size: options.size,
-    very_large: options.very_large,
+    very_large: options.very_large?.amount,
     band_limit: options.bands,
   }
 

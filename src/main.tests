@@ -58,6 +58,26 @@ test "draw prints the bands and writes a sheet" with scenarios {
   })
 }
 
+test "draw uses each of its options" with scenarios {
+  with_tool(() => {
+    expect run_command(draw_command.replace("1000", "-0.01"))
+      == refused("--tolerance: can't be negative (see --help)")
+    expect run_command("{draw_command} --very-large 0")
+      == refused("--very-large: must be above 0 (see --help)")
+
+    options = "--size 7 --seed -3 --tolerance 0 --confidence 99.5 --very-large 370.5 --bands 1"
+    expect run_command("draw run.csv audit {options}").stdout.starts_with("""
+      Sample:     7 of 40 invoices, from seed -3, in 1 round
+      Very large: 370.50 or more
+      Tolerance:  0.00 of overcharges, at 99.5% confidence
+
+      Band          From        To  Invoices     Total  Drawn
+      1            10.00    370.00        38  3,415.00      5
+      very large  380.00  5,000.00         2  5,380.00      2
+      """)
+  })
+}
+
 test "draw never replaces an audit or a sheet" with scenarios {
   with_tool(() => {
     write_file("audit/sheet-1.csv", "someone's work")

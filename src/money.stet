@@ -9,7 +9,22 @@ pub type Amount = Money where -9_999_999_999_999.99 <= it <= 9_999_999_999_999.9
 pub fn parse_amount(text: Str) -> Amount? {
   // An exponent, as in 1.2E+11, is a sign that a spreadsheet has rounded the number.
   if text.has('e') or text.has('E') { return none }
+
+  // Money.read allows extra zeros, but 5.000 may well mean five thousand.
+  if text.cut('.').1 is some(places) and places.size > 2 { return none }
   Amount.of(try Money.read(text))
+}
+
+// An amount on the command line, which is read by the same rules as one in a file.
+pub data AmountOption { amount: Amount }
+
+pub AmountOption is Shown {
+  fn text(self) -> Text { @amount.text() }
+}
+
+pub AmountOption is FromText {
+  misfit = "has to be an amount such as 1234.50"
+  fn read(text: Str) -> AmountOption? { AmountOption { amount: try parse_amount(text) } }
 }
 
 pub fn format(money: Money) -> Text { money.text().with_commas() }
