@@ -6,6 +6,11 @@ test "reads a spreadsheet's export, and sorts it by id" {
   expect run.total_magnitude == 15.5
 }
 
+test "two other columns may have the same name" {
+  run = read_run("invoice,date,amount,Date\nA,2027-01-01,12.5,2027-01-31\n")
+  expect run.invoices == [Invoice { id: "A", amount: 12.5 }]
+}
+
 fn refusal(text: Str) -> Text {
   _ = read_run(text) catch Problem(e) { return e.message }
   "accepted"
