@@ -1,7 +1,7 @@
 // Reads the rows of a CSV file that a person or a billing system wrote.
 import csv
 import ./money { Amount }
-import ./problem { problem }
+import ./problem { Problem, problem }
 
 // One row's cells, without the spaces around them, in the order that the columns were asked for.
 pub data Row { line: Size, cells: List<Text> }
@@ -15,20 +15,32 @@ pub fn Row.amount(self, column: Size) -> Amount {
 // Calls `handle` for each row that isn't blank. Headings may be in any case and any order, and
 // other columns are ignored.
 pub fn each_row<E>(text: Str, columns: [Str], handle: fn(Row) fails E) {
-  var reader = open(text) catch e { fail problem("{e}") }
+  // csv.named_reader would refuse any repeated heading, even on columns that aren't needed.
+  var reader = csv.reader(text, ',')
+  headings = if advance(edit reader) {
+    reader.row.map(name => name.trim().lower_ascii())
+  } else {
+    []
+  }
+
   positions = columns.map(column => {
-    reader.names.find_where(name => name == column)
+    if headings.count(name => name == column) > 1 { fail invalid(reader, :duplicate_column) }
+    headings.find_where(name => name == column)
       else fail problem("there's no column named \"{column}\"")
   })
 
-  while (reader.next() catch e { fail problem("{e}") }) {
+  while advance(edit reader) {
+    if reader.row.size != headings.size { fail invalid(reader, :wrong_cell_count) }
     if reader.row.all(cell => cell.is_blank()) { continue }
     handle(Row { line: reader.line, cells: positions.map(at => Text(reader.row[at].trim())) })
   }
 }
 
-fn open(text: Str) -> csv.Reader {
-  var reader = csv.named_reader(text, ',')
-  reader.rename_columns(name => name.trim().lower_ascii())
-  reader
+// Reads the next row, or returns false if none is left.
+fn advance(edit reader: csv.Reader) -> Bool {
+  reader.next() catch e { fail problem("{e}") }
+}
+
+fn invalid(reader: csv.Reader, kind: csv.ErrorKind) -> Problem {
+  problem("{csv.ParseError { line: reader.line, kind }}")
 }

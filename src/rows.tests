@@ -1,5 +1,3 @@
-import ./problem { Problem }
-
 fn cells_in(text: Str) -> List<List<Text>> {
   var found = List<List<Text>>()
   each_row(text, ["invoice", "amount"], row => found.push(row.cells))
