@@ -49,6 +49,10 @@ pub fn Returns.new(drawn: [Invoice]) -> Returns {
     result.billed.has(id) == drawn.any(invoice => invoice.id == id)
   }
 
+  claim every id: Text {
+    if result.billed.get(id) is some(amount) { drawn.has(Invoice { id, amount }) }
+  }
+
   Returns { billed: Map.of(drawn, invoice => (invoice.id, invoice.amount)) }
 }
 
