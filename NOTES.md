@@ -10,6 +10,22 @@
 - **What is "very large"?** The user may say. Otherwise it's the run's total over the sample size.
 - **What if some invoices are unchecked?** There's no estimate and no upper bound. Unless the
   checked ones are enough to reject the run, there's a fourth verdict: finish checking.
+- **How large can an error on a zero or tiny bill be?** Today it's taken to be no larger than its
+  band's largest invoice or found error. So a band of zero bills gets two places in the sample, and
+  adds nothing to the bounds on amounts, which can then be 0.00. Take 100,000 invoices, of which
+  10,000 are zero and 2,500 of those were owed a credit of 45.00. That's 112,500 of overcharges, yet
+  63 of 100 samples of 300 accepted it at a tolerance of 100,000. With 45.00 left unbilled instead,
+  the bound on undercharges was too low as often. The alternative is an option for the largest
+  error to allow for on any bill, which would sample small bills more, and need larger samples.
+- **May the auditor choose each round's size after seeing the last?** Today they may. In a Poisson
+  model, one who chose the sizes to get a bad run accepted stayed within the risk at 95% confidence
+  (4.6%), but not at 99.9% (0.11%) or 99.99% (0.012%). The alternative is to fix the sizes at the
+  first draw.
+- **Should every id with a digit be marked on a sheet?** A spreadsheet may turn one such as MAR12
+  into a date, and the report then refuses that row. Marking would show each as 'INV-0000001.
+- **Should a file have to end with a line break?** Today it needn't, since some spreadsheets write
+  none. So a run that's cut short can pass for a smaller one, and a sheet that's cut inside its last
+  amount is read with the digits that are left.
 
 ## Rules that must always hold
 1. The bands' allocations add up to exactly the sample size that I asked for.

@@ -68,10 +68,12 @@ Any command exits with 2 if it can't do its job.
   errors as large as a whole bill, so 300 clean invoices still leave room for overcharges of about
   1.5% of the run. They assume that no unseen error is larger than both the largest invoice and the
   largest error in its band. That holds for overcharges unless a bill should have been negative,
-  but a small bill can be undercharged by far more.
+  but a small bill can be undercharged by far more. **So a run whose zero or small bills left out
+  large credits can be wrongly accepted,** and its undercharges can be far above their bound.
 - **Rounds.** Each extension is another chance of a wrong verdict, so later rounds use wider
-  bounds: 95%, then 98.33%, then 99.16%. That keeps the risk of wrongly accepting within 5% over
-  all of them.
+  bounds: 95%, then 98.33%, then 99.16%. That's meant to keep the risk of wrongly accepting within
+  5% over all of them. At a confidence of 99.9% or more, choosing each size in order to get a run
+  accepted can go a little over the risk that's left.
 
 ## What's proved, and what's tested
 
@@ -91,7 +93,8 @@ Proved, with where each proof stops:
 - **Reading a row.** A blank `correct` cell records no amount. A filled one records its amount for
   that row's invoice alone. A row is refused just if it's a repeat, isn't in the sample, has a
   different billed amount or has a cell that should be an amount and isn't. Finding the cells in the
-  file, and reading an id or an amount from one, are only tested.
+  file, reading an id or an amount from one, and that the report gets just the amounts on the
+  folder's sheets, are only tested.
 - **Unchecked invoices.** Unless every drawn invoice has an amount, there are no estimates or upper
   bounds, the run isn't accepted, and `report` doesn't exit with 0.
 - **No errors found.** Unless the whole run was drawn, the upper bounds on how many invoices are
@@ -113,7 +116,8 @@ Only tested:
 - That the risk of wrongly accepting stays within 5% over several rounds. Besides those audits, it's
   worked out exactly for a run of equal bills, and an auditor who sizes each of six rounds so as to
   accept it.
-- That a draw or an extension is refused only when it should be.
+- That a draw or an extension is refused only when it should be, and that `draw` passes on the
+  options that it's given.
 - Reading and writing plan.json, the report's text and the suggested sizes.
 - That a crash, or two commands at once, can't leave half a round in the plan.
 
