@@ -152,8 +152,19 @@ fn lacks_a_charge(invoice: Invoice) -> Bool {
   invoice.magnitude() < 25 and number(invoice) % 2 == 0
 }
 
-// The tolerance is a cent below the truth, so every acceptance is wrong. The sample is doubled
-// whatever it shows, which gives each audit three chances. 5% is 10 of these 200.
+// The results of an audit whose sample is doubled twice, whatever it shows.
+fn three_rounds(run: Run, take audit: Plan, correct: fn(Invoice) -> Amount) -> List<Evaluation> {
+  var results = List<Evaluation>()
+  for round in 1..=3 {
+    if round > 1 { audit = audit.extended(run, 2 * audit.drawn.size) }
+    results.push(evaluate(audit, checked(audit, correct)))
+  }
+
+  results
+}
+
+// The tolerance is a cent below the truth, so every acceptance is wrong, and each audit has three
+// chances of one. 5% is 10 of these 200.
 test "over several rounds, a run is seldom wrongly accepted, and a bound seldom misses" {
   set_time_limit(120s)
   fault = each(Fault.all)
@@ -162,16 +173,11 @@ test "over several rounds, a run is seldom wrongly accepted, and a bound seldom 
   wrong_invoices = run.invoices.count(invoice => error_in(fault, invoice) > 0)
   var accepted = 0, amount = Misses {}, rate = Misses {}
   for seed in 0..200 {
-    var audit =
-      plan.draw(run, Terms { ..terms, seed, tolerance: truth - 0.01 }, Request { size: 100 })
-    var results = List<Evaluation>()
-    for size in [100, 200, 400] {
-      if size > audit.drawn.size { audit = audit.extended(run, size) }
-      results.push(
-        evaluate(audit, checked(audit, invoice => invoice.amount - error_in(fault, invoice)))
-      )
-    }
-
+    results = three_rounds(
+      run,
+      plan.draw(run, Terms { ..terms, seed, tolerance: truth - 0.01 }, Request { size: 100 }),
+      invoice => invoice.amount - error_in(fault, invoice),
+    )
     if results.any(result => result.verdict is :accept) { accepted += 1 }
     found = results.map(result => result.projections?.overcharges else panic("all were checked"))
     amount.add(found.map(round => round.cents), truth.units)
@@ -179,4 +185,93 @@ test "over several rounds, a run is seldom wrongly accepted, and a bound seldom 
   }
 
   expect accepted <= 10 and amount.most() <= 10 and rate.most() <= 10
+}
+
+// The cents of error that an audit has to allow for on any invoice, unless it's told otherwise.
+// That's the average ordinary bill, rounded up.
+fn ordinary_bill(run: Run, very_large: Money) -> Int {
+  sizes = run.invoices.map(invoice => invoice.amount.units.abs())
+  ordinary = sizes.filter(cents => 0 < cents < very_large.units)
+  if ordinary.is_empty() { very_large.units } else { ordinary.sum().ceil_div(ordinary.size) }
+}
+
+type Few = Int where 1 <= it <= 12
+
+test "the upper bounds leave room for any undrawn invoice to be out by an ordinary bill" (
+  bills: List<(i16, i8)>,
+  zero_bills: Few,
+  undrawn: Few,
+  band_limit: Few,
+  seed: Int,
+) {
+  billed_and_errors = bills + List.filled(zero_bills, (i16(0), i8(0)))
+  run = run_of(billed_and_errors.map(bill => Amount(Money.units(bill.0))))
+  request = Request { size: max(run.invoices.size - undrawn, 1), very_large: 300, band_limit }
+  audit = plan.draw(run, Terms { ..terms, seed }, request) catch e {
+    expect e.message.contains("is too small")
+    return
+  }
+
+  if audit.drawn.size == run.invoices.size { return }
+
+  result = evaluate(
+    audit,
+    checked(audit, invoice => invoice.amount - Money.units(billed_and_errors[number(invoice)].1)),
+  )
+  all = result.projections else panic("all were checked")
+  expect all.overcharges.cents.high >= result.overcharges.cents + ordinary_bill(run, 300)
+  expect all.undercharges.cents.high >= result.undercharges.cents + ordinary_bill(run, 300)
+}
+
+// Of each ten bills, one or six are zero or small. One in `spacing` of those is overcharged by an
+// ordinary bill, and as many are undercharged by one. The tolerance is a cent below the truth.
+// The first round's bounds may each miss in 5 of these 200 audits, and all three rounds' in 10.
+test "errors on zero and small bills seldom escape the bounds, or get a run accepted" {
+  set_time_limit(120s)
+  small: Amount = each(0, 0.01, -2.5)
+  (small_in_ten, spacing) = each((1, 3), (6, 10))
+  others = phone_bills(2000).invoices
+  run = run_of(List.filled_by(2000, at => if at % 10 < small_in_ten {
+    small
+  } else {
+    others[at].amount
+  }))
+
+  request = Request { size: 150, very_large: 1000 }
+  error = Money.units(ordinary_bill(run, 1000))
+  truth = error * run.invoices.count(invoice => sign_of_error(invoice, small, spacing) == 1)
+  expect truth
+    == error * run.invoices.count(invoice => sign_of_error(invoice, small, spacing) == -1)
+
+  var accepted = 0, first_round = [Misses {}; 2], any_round = [Misses {}; 2]
+  for seed in 0..200 {
+    results = three_rounds(
+      run,
+      plan.draw(run, Terms { ..terms, seed, tolerance: truth - 0.01 }, request),
+      invoice => invoice.amount - error * sign_of_error(invoice, small, spacing),
+    )
+    if results.any(result => result.verdict is :accept) { accepted += 1 }
+    all = results.map(result => result.projections else panic("all were checked"))
+    for at, ranges in [
+      all.map(round => round.overcharges.cents),
+      all.map(round => round.undercharges.cents),
+    ] {
+      first_round[at].add(ranges[..1], truth.units)
+      any_round[at].add(ranges, truth.units)
+    }
+  }
+
+  expect accepted <= 10
+  expect first_round[..].all(misses => misses.most() <= 5)
+  expect any_round[..].all(misses => misses.most() <= 10)
+}
+
+// Returns 1 if an invoice is overcharged, -1 if it's undercharged, and otherwise 0.
+fn sign_of_error(invoice: Invoice, small: Amount, spacing: Int) -> Int {
+  if invoice.amount != small { return 0 }
+  match number(invoice) / 10 % spacing {
+    0 => 1
+    1 => -1
+    else => 0
+  }
 }
