@@ -10,13 +10,6 @@
 - **What is "very large"?** The user may say. Otherwise it's the run's total over the sample size.
 - **What if some invoices are unchecked?** There's no estimate and no upper bound. Unless the
   checked ones are enough to reject the run, there's a fourth verdict: finish checking.
-- **How large can an error on a zero or tiny bill be?** Today it's taken to be no larger than its
-  band's largest invoice or found error. So a band of zero bills gets two places in the sample, and
-  adds nothing to the bounds on amounts, which can then be 0.00. Take 100,000 invoices, of which
-  10,000 are zero and 2,500 of those were owed a credit of 45.00. That's 112,500 of overcharges, yet
-  63 of 100 samples of 300 accepted it at a tolerance of 100,000. With 45.00 left unbilled instead,
-  the bound on undercharges was too low as often. The alternative is an option for the largest
-  error to allow for on any bill, which would sample small bills more, and need larger samples.
 - **May the auditor choose each round's size after seeing the last?** Today they may. In a Poisson
   model, one who chose the sizes to get a bad run accepted stayed within the risk at 95% confidence
   (4.6%), but not at 99.9% (0.11%) or 99.99% (0.012%). The alternative is to fix the sizes at the
@@ -36,6 +29,10 @@
 6. Undercharges never hide overcharges.
 7. The same invoices, options and seed always give the same sample.
 8. Between them, the sheets that I'm given list exactly the sample, once each.
+9. While any invoice is undrawn, each conservative upper bound on an amount is at least what was
+   found plus the allowance.
+10. A run that's overcharged above my tolerance, by errors no larger than the allowance, is accepted
+    no more often than my confidence permits, even if they're all on zero bills.
 
 ## Other rules
 - An amount, in a file or an option, has a point and no separators, at most two decimal places and
@@ -46,9 +43,12 @@
 - Ids are compared exactly, apart from spaces around them. A run that repeats one is refused.
 - A size above the run's is refused. So is one that can't cover the very large invoices and two
   from each other band.
-- Bands are cut only where an amount's first two digits change. By default there's one for each ten
-  places in the sample, up to ten.
-- The seed, tolerance, confidence, bands and very large amount are fixed by the first draw.
+- Bands are cut only where an amount's first two digits change, and only if the cut lowers the sum
+  of count × largest error. By default there's one for each ten places in the sample, up to ten.
+- The default allowance averages the invoices without their signs, and is rounded up to a cent. If
+  every invoice is zero or very large, it's the very large amount.
+- The seed, tolerance, confidence, bands, very large amount and allowance are fixed by the first
+  draw.
 - A sample can be extended whatever its verdict, but only from the very same invoices. A saved
   plan whose bands or sample don't match them is refused as damaged.
 - A plan whose values have changed since it was saved is refused as damaged. One from before plans

@@ -2,15 +2,23 @@
 import ./billing { Invoice }
 import ./money { Amount, Money }
 
+// The error to allow for on any invoice, however small it is.
+pub type Allowance = Amount where it >= 0, "can't be negative"
+
 // All the invoices of a run whose magnitudes lie from `smallest` to `largest`.
 pub data Band { smallest: Amount, largest: Amount, count: Size, total: Money }
   where 0 <= smallest <= largest, count >= 1
 
 pub fn Band.holds(self, invoice: Invoice) -> Bool { @smallest <= invoice.magnitude() <= @largest }
 
-// The cents that the band's errors would add up to, if each were as large as its largest invoice.
+// How large one of the band's errors could be, until a larger one is found.
+pub fn Band.largest_error(self, allowance: Allowance) -> Amount { max(@largest, allowance) }
+
+// The cents that the band's errors would add up to, if each were as large as it could be.
 // Before anything is checked, this is the best guide to how much the band could be out by.
-pub fn Band.exposure(self) -> F64 { F64(@count) * F64(@largest.units) }
+pub fn Band.exposure(self, allowance: Allowance) -> F64 {
+  F64(@count) * F64(@largest_error(allowance).units)
+}
 
 // Returns the position of the band that holds an invoice, among bands that are in order.
 pub fn position(bands: [Band], invoice: Invoice) -> Size? {
@@ -40,17 +48,21 @@ pub fn match_invoices(bands: [Band], invoices: [Invoice]) -> Bool {
 }
 
 // Returns at most `limit` bands, smallest first, that have the least exposure between them. That's
-// what the width of the bounds depends on.
-pub fn divide(take magnitudes: List<Amount>, limit: Int) -> List<Band> {
+// what the width of the bounds depends on, so each cut has to lower it.
+pub fn divide(take magnitudes: List<Amount>, limit: Int, allowance: Allowance) -> List<Band> {
   require limit >= 1
 
   magnitudes.sort_by_int(magnitude => magnitude.units)
   var cells = List<Band>()
   for alike in magnitudes.chunks_by(leading_digits) {
-    cells.push(single(alike) else panic("a chunk isn't empty"))
+    var cell = single(alike) else panic("a chunk isn't empty")
+
+    // Up to the allowance, all errors could be equally large, so a cut would gain nothing.
+    if cell.largest <= allowance and cells.pop() is some(lower) { cell = join(lower, cell) }
+    cells.push(cell)
   }
 
-  best_grouping(cells, min(limit, cells.size))
+  best_grouping(cells, min(limit, cells.size), allowance)
 }
 
 // Bands are only cut where an amount's first two digits change, so there are few cuts to try.
@@ -61,7 +73,7 @@ fn leading_digits(magnitude: Amount) -> Int {
 }
 
 // Joins neighboring cells into `band_count` bands, by dynamic programming.
-fn best_grouping(cells: [Band], band_count: Size) -> List<Band> {
+fn best_grouping(cells: [Band], band_count: Size, allowance: Allowance) -> List<Band> {
   // After n passes, least[end] is the least exposure of cells[..end] in n bands, and the last of
   // those bands begins at starts[n - 1][end].
   var least = [0.0] + List.filled(cells.size, F64.infinity())
@@ -73,7 +85,7 @@ fn best_grouping(cells: [Band], band_count: Size) -> List<Band> {
       var band = cells[end - 1]
       for start in reverse 0..end {
         if start < end - 1 { band = join(cells[start], band) }
-        exposure = least[start] + band.exposure()
+        exposure = least[start] + band.exposure(allowance)
         if exposure < next[end] {
           next[end] = exposure
           last_starts[end] = start

@@ -4,6 +4,7 @@
 // close to a Poisson count, so each further error raises the limits by a known step. The largest
 // errors are given the first steps, and the upper bound adds the largest error that could be
 // hiding.
+import ./bands { Allowance }
 import ./distributions { Tail }
 import ./strata { Measure, Stratum, overcharges_in, undercharges_in }
 
@@ -15,7 +16,7 @@ pub data Evidence { count: Size, drawn: Size, errors: List<Size>, cap: Size }
 pub data Range { low: i128, high: i128 }
 
 // The evidence on the errors' total, in cents.
-pub fn gather(strata: [Stratum], direction: Measure) -> List<Evidence> {
+pub fn gather(strata: [Stratum], direction: Measure, allowance: Allowance) -> List<Evidence> {
   claim if direction is :overcharge {
     found(result) == strata.sum(stratum => overcharges_in(stratum.checks))
   }
@@ -27,16 +28,16 @@ pub fn gather(strata: [Stratum], direction: Measure) -> List<Evidence> {
   claim result.any(band => band.drawn < band.count)
     == strata.any(stratum => stratum.drawn < stratum.band.count)
 
-  strata.map(stratum => amounts(stratum, direction))
+  strata.map(stratum => amounts(stratum, direction, allowance))
 }
 
-fn amounts(stratum: Stratum, direction: Measure) -> Evidence {
+fn amounts(stratum: Stratum, direction: Measure, allowance: Allowance) -> Evidence {
   require direction is not :net
   claim if direction is :overcharge { result.errors.sum() == overcharges_in(stratum.checks) }
   claim if direction is :undercharge { result.errors.sum() == undercharges_in(stratum.checks) }
 
   errors = stratum.checks.map(check => Size(check.error(direction))).filter(cents => cents > 0)
-  cap = max(stratum.band.largest.units, errors.max() else 0)
+  cap = max(stratum.band.largest_error(allowance).units, errors.max() else 0)
   Evidence { count: stratum.band.count, drawn: stratum.drawn, errors, cap }
 }
 

@@ -1,7 +1,7 @@
 // Turns the corrected amounts into findings about the whole run.
 part undercharges
 
-import ./bands
+import ./bands { Allowance }
 import ./billing { Invoice }
 import ./bounds { Evidence, Range }
 import ./distributions { Tail }
@@ -66,8 +66,8 @@ pub fn evaluate(plan: Plan, corrections: Corrections) -> Evaluation {
   strata = stratify(plan, corrections)
   tail = verdict.risk_for_round(plan.terms.confidence, plan.rounds)
   unchecked = plan.drawn.filter(invoice => not corrections.has(invoice.id))
-  over = bounds.gather(strata, :overcharge)
-  under = bounds.gather(strata, :undercharge)
+  over = bounds.gather(strata, :overcharge, plan.allowance)
+  under = bounds.gather(strata, :undercharge, plan.allowance)
   over_cents = bounds.range(over, tail)
   under_cents = bounds.range(under, tail)
   projections: Projections? = if unchecked.is_empty() {

@@ -7,13 +7,18 @@ fn checked(audit: Plan, correct: fn(Invoice) -> Amount) -> Corrections {
   Map.of(audit.drawn, invoice => (invoice.id, correct(invoice)))
 }
 
-fn audit_with_tolerance(tolerance: Money) -> Plan {
-  plan.draw(phone_bills(5000), Terms { ..terms, tolerance }, Request { size: 200 })
+fn audit_with_tolerance(tolerance: Money, allowance: Allowance? = none) -> Plan {
+  plan.draw(phone_bills(5000), Terms { ..terms, tolerance }, Request { size: 200, allowance })
 }
 
 test "a clean sample is accepted only if it's large enough for the tolerance" {
-  (tolerance, expected) = each((Money(10_000), Verdict.accept), (Money(1000), Verdict.sample_more))
-  audit = audit_with_tolerance(tolerance)
+  (tolerance, allowance, expected): (Money, Allowance?, Verdict) = each(
+    (10_000, 0, :accept),
+    (1000, 0, :sample_more),
+    (12_000, none, :accept),
+    (10_000, none, :sample_more),
+  )
+  audit = audit_with_tolerance(tolerance, allowance)
   expect evaluate(audit, checked(audit, invoice => invoice.amount)).verdict == expected
 }
 
@@ -111,12 +116,13 @@ test "over many seeds, the estimates center on the truth and the bounds hold it"
   set_time_limit(120s)
   fault = each(Fault.all)
   is_over = each(true, false)
+  request = Request { size: 150, allowance: each(0, none) }
   run = phone_bills(3000)
   truth = run.invoices.sum(invoice => error_in(fault, invoice)).units
   wrong_invoices = run.invoices.count(invoice => error_in(fault, invoice) > 0)
   var amount = Misses {}, rate = Misses {}, by_difference = 0.0, by_ratio = 0.0, likely = 0.0
   for seed in 0..400 {
-    audit = plan.draw(run, Terms { ..terms, seed }, Request { size: 150 })
+    audit = plan.draw(run, Terms { ..terms, seed }, request)
     found = projection(audit, fault, is_over)
     amount.add([found.cents], truth)
     rate.add([found.invoices], wrong_invoices)
@@ -168,6 +174,7 @@ fn three_rounds(run: Run, take audit: Plan, correct: fn(Invoice) -> Amount) -> L
 test "over several rounds, a run is seldom wrongly accepted, and a bound seldom misses" {
   set_time_limit(120s)
   fault = each(Fault.all)
+  request = Request { size: 100, allowance: each(0, none) }
   run = phone_bills(3000)
   truth = run.invoices.sum(invoice => error_in(fault, invoice))
   wrong_invoices = run.invoices.count(invoice => error_in(fault, invoice) > 0)
@@ -175,7 +182,7 @@ test "over several rounds, a run is seldom wrongly accepted, and a bound seldom 
   for seed in 0..200 {
     results = three_rounds(
       run,
-      plan.draw(run, Terms { ..terms, seed, tolerance: truth - 0.01 }, Request { size: 100 }),
+      plan.draw(run, Terms { ..terms, seed, tolerance: truth - 0.01 }, request),
       invoice => invoice.amount - error_in(fault, invoice),
     )
     if results.any(result => result.verdict is :accept) { accepted += 1 }

@@ -1,6 +1,6 @@
 // Works out how large a sample is likely to be needed for a verdict.
 import ./allocation
-import ./bounds { Evidence }
+import ./bounds
 import ./evaluation { Evaluation }
 import ./plan { Plan }
 import ./sampling
@@ -9,7 +9,7 @@ import ./verdict
 // Returns a size to extend the sample to, which should settle an undecided audit if the errors go
 // on at the rates found so far.
 pub fn size_to_decide(plan: Plan, findings: Evaluation) -> Int {
-  just_enough = search(plan, bounds.gather(findings.strata, :overcharge), plan.rounds + 1)
+  just_enough = search(plan, findings, plan.rounds + 1)
 
   // By chance alone, a sample that's only just enough would fall short about half the time.
   min((just_enough + just_enough / 4).round_up(10), plan.invoice_count())
@@ -21,11 +21,12 @@ pub fn size_to_accept(plan: Plan) -> Int? {
   no_errors = Map.of(plan.drawn, invoice => (invoice.id, invoice.amount))
   findings = evaluation.evaluate(plan, no_errors)
   if findings.verdict is :accept { return none }
-  search(plan, bounds.gather(findings.strata, :overcharge), plan.rounds)
+  search(plan, findings, plan.rounds)
 }
 
 // Tries sizes that are about 5% apart. The whole run always decides.
-fn search(plan: Plan, evidence: [Evidence], round: Int) -> Int {
+fn search(plan: Plan, findings: Evaluation, round: Int) -> Int {
+  evidence = bounds.gather(findings.strata, :overcharge, plan.allowance)
   tail = verdict.risk_for_round(plan.terms.confidence, round)
   var sizes = evidence.map(band => band.drawn)
   loop {
@@ -34,7 +35,7 @@ fn search(plan: Plan, evidence: [Evidence], round: Int) -> Int {
     if next >= plan.invoice_count() { return plan.invoice_count() }
 
     demands = List.filled_by(sizes.size, at => {
-      sampling.demand(plan.bands[at], sizes[at], plan.bands[at].count - sizes[at])
+      sampling.demand(plan.bands[at], plan.allowance, sizes[at], plan.bands[at].count - sizes[at])
     })
 
     shares = allocation.allocate(demands, next - size) else panic("the run has enough invoices")

@@ -24,13 +24,14 @@ test "the suggested size decides an audit whose errors go on" {
   expect findings(first.extended(phone_bills(5000), size), percent).verdict == expected
 }
 
-// With three fixed prices, a sample's error rates are exactly the run's, so there's no luck in
-// this.
+// With a band for each of three fixed prices, a sample's error rates are exactly the run's, so
+// there's no luck in this. An allowance of 50.00 or more would put two prices in one band.
 test "the suggested size is a quarter more than is needed" {
   (percent, expected) = each((0, verdict.Verdict.accept), (1, :accept), (2, :reject))
   prices: List<Amount> = [20, 50, 150]
   run = run_of(List.filled_by(5000, at => prices[at % 3]))
-  first = plan.draw(run, Terms { ..terms, tolerance: 6500 }, Request { size: 100 })
+  request = Request { size: 100, allowance: each(0, 45) }
+  first = plan.draw(run, Terms { ..terms, tolerance: 6500 }, request)
   size = size_to_decide(first, findings(first, percent))
   expect findings(first.extended(run, size * 4 / 5), percent).verdict == expected
   expect findings(first.extended(run, size * 7 / 10), percent).verdict == :sample_more

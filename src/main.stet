@@ -16,15 +16,16 @@ type Command =
   // draw more invoices, onto a new sheet
   | extend(invoices: cli.File, audit: cli.File, ExtendOptions)
 
-type ToleranceOption = AmountOption where it.amount >= 0, "can't be negative"
+type UnsignedOption = AmountOption where it.amount >= 0, "can't be negative"
 type ThresholdOption = AmountOption where it.amount > 0, "must be above 0"
 
 data DrawOptions {
   size: Positive,                // how many invoices to draw
   seed: Int,                     // the same seed draws the same sample
-  tolerance: ToleranceOption,    // the most overcharging that's acceptable across the run
+  tolerance: UnsignedOption,     // the most overcharging that's acceptable across the run
   confidence: Confidence = 95,   // how sure a verdict has to be, from 50 to 99.99
   very_large: ThresholdOption?,  // draw each invoice of this amount or more (default: total / size)
+  allowance: UnsignedOption?,    // the error to allow for on any invoice (default: the average)
   bands: Positive?,              // the most bands for the other invoices (default: up to 10)
 }
 
@@ -39,6 +40,7 @@ DrawOptions is cli.Cli {
   tolerance as "--tolerance AMOUNT"
   confidence as "--confidence PERCENT"
   very_large as "--very-large AMOUNT"
+  allowance as "--allowance AMOUNT"
 }
 
 // The first sheet is given the whole sample, and each later one is given just what its round added
@@ -79,6 +81,7 @@ fn draw(invoices: cli.File, folder: Folder, options: DrawOptions) -> u8 {
   request = Request {
     size: options.size,
     very_large: options.very_large?.amount,
+    allowance: options.allowance?.amount,
     band_limit: options.bands,
   }
 

@@ -19,16 +19,20 @@ fn with_tool(scene: fn()) {
 
 const draw_command = "draw run.csv audit --size 8 --seed 1 --tolerance 1000 --bands 2"
 
+// The samples and figures that follow from this are the same as before audits had an allowance.
+const draw_without_allowance = "{draw_command} --allowance 0"
+
 fn refused(message: Str) -> CommandResult {
   CommandResult { exit_code: 2, stderr: "billing-audit: {message}\n" }
 }
 
 test "draw prints the bands and writes a sheet" with scenarios {
   with_tool(() => {
-    expect run_command(draw_command) == CommandResult {
+    expect run_command(draw_without_allowance) == CommandResult {
       stdout: """
         Sample:     8 of 40 invoices, from seed 1, in 1 round
         Very large: 1,099.38 or more
+        Allowance:  0.00 of error on any invoice, however small
         Tolerance:  1,000.00 of overcharges, at 95% confidence
 
         Band            From        To  Invoices     Total  Drawn
@@ -64,11 +68,14 @@ test "draw uses each of its options" with scenarios {
       == refused("--tolerance: can't be negative (see --help)")
     expect run_command("{draw_command} --very-large 0")
       == refused("--very-large: must be above 0 (see --help)")
+    expect run_command("{draw_command} --allowance -0.01")
+      == refused("--allowance: can't be negative (see --help)")
 
     options = "--size 7 --seed -3 --tolerance 0 --confidence 99.5 --very-large 370.5 --bands 1"
-    expect run_command("draw run.csv audit {options}").stdout.starts_with("""
+    expect run_command("draw run.csv audit {options} --allowance 1200.5").stdout.starts_with("""
       Sample:     7 of 40 invoices, from seed -3, in 1 round
       Very large: 370.50 or more
+      Allowance:  1,200.50 of error on any invoice, however small
       Tolerance:  0.00 of overcharges, at 99.5% confidence
 
       Band          From        To  Invoices     Total  Drawn
@@ -122,7 +129,7 @@ fn report() -> (Int, Text) {
 
 test "report keeps overcharges and undercharges apart" with scenarios {
   with_tool(() => {
-    _ = run_command(draw_command)
+    _ = run_command(draw_without_allowance)
     fill_in("audit/sheet-1.csv", [("big", "4900"), ("m3", "300"), ("s5", "16")])
     expect report()
       == (
@@ -149,7 +156,7 @@ test "report keeps overcharges and undercharges apart" with scenarios {
 
           Bounds are two-sided, at 95% confidence. The difference and ratio bounds are too narrow
           when errors are few, so the verdict uses the conservative ones. Those assume that no unseen
-          error is larger than both the largest invoice and the largest error in its band.
+          error is larger than the allowance, or its band's largest invoice or error if that's more.
 
           Verdict: SAMPLE MORE
           Overcharges are between 130.00 and 2,724.87, so they could be on either side of the tolerance of 1,000.00.
@@ -162,7 +169,7 @@ test "report keeps overcharges and undercharges apart" with scenarios {
 
 test "a clean sample doesn't claim that there are no errors" with scenarios {
   with_tool(() => {
-    _ = run_command(draw_command.replace("1000", "3000"))
+    _ = run_command(draw_without_allowance.replace("1000", "3000"))
     fill_in("audit/sheet-1.csv")
     (code, text) = report()
     expect code == 0
@@ -178,7 +185,7 @@ test "a clean sample doesn't claim that there are no errors" with scenarios {
 
 test "an unfinished sheet can reject a run, but can't accept it" with scenarios {
   with_tool(() => {
-    _ = run_command(draw_command.replace("1000", "3000"))
+    _ = run_command(draw_without_allowance.replace("1000", "3000"))
     fill_in("audit/sheet-1.csv", [("m0", ""), ("s5", " "), ("m4", "339")])
     expect report()
       == (
@@ -243,6 +250,7 @@ test "five thousand with a point for a separator isn't taken as five" with scena
     misfit = "has to be an amount such as 1234.50 (see --help)"
     expect run_command(draw_command.replace("1000", "5.000")) == refused("--tolerance {misfit}")
     expect run_command("{draw_command} --very-large 5.000") == refused("--very-large {misfit}")
+    expect run_command("{draw_command} --allowance 5.000") == refused("--allowance {misfit}")
 
     _ = run_command(draw_command)
     fill_in("audit/sheet-1.csv", [("big", "5.000")])
@@ -406,7 +414,7 @@ test "a report counts every overcharge on the folder's sheets, or is refused" wi
 
 test "a seed gives the same second round in every release" with scenarios {
   with_tool(() => {
-    _ = run_command(draw_command)
+    _ = run_command(draw_without_allowance)
     _ = run_command("extend run.csv audit --size 15")
     text = read_file("audit/sheet-2.csv") else panic("the sheet was written")
     expect csv.rows(text, ',')[1..].map(cells => cells[0]).join(" ") == "m1 m2 m5 m7 s0 s15 s17"

@@ -4,9 +4,9 @@ import format { Flat }
 import json { Json }
 import random
 import sha256
-import ./bands { Band }
+import ./bands { Allowance, Band }
 import ./billing { Invoice, Run, has_no_repeats }
-import ./money { Money }
+import ./money { Amount, Money }
 import ./problem { problem }
 import ./sampling
 
@@ -20,18 +20,28 @@ pub type Positive = Int where it >= 1, "must be at least 1"
 pub data Terms { seed: Int, tolerance: Tolerance, confidence: Confidence }
 
 // What the user asks of the first draw. Each none is worked out from the run.
-pub data Request { size: Positive, very_large: Threshold? = none, band_limit: Positive? = none }
+pub data Request {
+  size: Positive,
+  very_large: Threshold? = none,
+  allowance: Allowance? = none,
+  band_limit: Positive? = none,
+}
 
 pub data Plan {
   terms: Terms,
   run_fingerprint: Text,
-  very_large: Threshold,  // Every invoice of at least this magnitude is drawn.
-  bands: List<Band>,      // The very large invoices, if there are any, are the last band.
+  very_large: Threshold,     // Every invoice of at least this magnitude is drawn.
+  allowance: Allowance = 0,  // The earliest plans were saved without one.
+  bands: List<Band>,         // The very large invoices, if there are any, are the last band.
   rounds: Positive,
   drawn: List<Invoice>,
 }
 
-pub Plan is Json { is_saved = true }
+// An allowance of 0 is left out, so a plan from before there were any still matches its checksum.
+pub Plan is Json {
+  is_saved = true
+  omits_defaults = true
+}
 
 // What plan.json holds. The earliest plans have no checksum.
 data PlanFile { checksum: Text?, plan: Flat<Plan> }
@@ -120,12 +130,14 @@ pub fn draw(run: Run, terms: Terms, request: Request) -> Plan uses nothing {
   very_large = request.very_large else default_threshold(run, size)
   certain = run.invoices.filter(invoice => invoice.magnitude() >= very_large)
   others = run.invoices.map(invoice => invoice.magnitude()).filter(amount => amount < very_large)
-  ordinary = bands.divide(others, request.band_limit else default_band_limit(size - certain.size))
+  allowance = request.allowance else default_allowance(others, very_large)
+  band_limit = request.band_limit else default_band_limit(size - certain.size)
+  ordinary = bands.divide(others, band_limit, allowance)
   var all_bands = ordinary
   if bands.single(certain.map(invoice => invoice.magnitude())) is some(top) { all_bands.push(top) }
 
   var rng = random.stream(terms.seed, 1)
-  drawn = sampling.top_up(run, all_bands, certain, size, edit rng) else {
+  drawn = sampling.top_up(run, all_bands, allowance, certain, size, edit rng) else {
     needed = ordinary.sum(band => sampling.least_sample(band))
     fail problem(
       "a sample of {size} is too small: the very large invoices take {certain.size}, "
@@ -133,7 +145,15 @@ pub fn draw(run: Run, terms: Terms, request: Request) -> Plan uses nothing {
     )
   }
 
-  Plan { terms, run_fingerprint: run.fingerprint(), very_large, bands: all_bands, rounds: 1, drawn }
+  Plan {
+    terms,
+    run_fingerprint: run.fingerprint(),
+    very_large,
+    allowance,
+    bands: all_bands,
+    rounds: 1,
+    drawn,
+  }
 }
 
 // Draws another round, which brings the sample to `size` in all. The shares don't depend on what
@@ -143,7 +163,8 @@ pub fn Plan.extended(self, run: Run, size: Positive) -> Plan uses nothing {
     result.drawn.size == size and result.drawn[..@drawn.size] == @drawn
   }
 
-  // Nothing else changes, so the terms, the very large amount and the bands are the first draw's.
+  // Nothing else changes, so the terms, the very large amount, the allowance and the bands are the
+  // first draw's.
   claim if succeeds {
     result.rounds == @rounds + 1 and self == Plan { ..result, rounds: @rounds, drawn: @drawn }
   }
@@ -170,7 +191,7 @@ pub fn Plan.extended(self, run: Run, size: Positive) -> Plan uses nothing {
 
   rounds = @rounds.checked_add(1) else fail problem("the plan is damaged: it has too many rounds")
   var rng = random.stream(@terms.seed, rounds)
-  drawn = sampling.top_up(run, @bands, @drawn, size, edit rng)
+  drawn = sampling.top_up(run, @bands, @allowance, @drawn, size, edit rng)
     else panic("each band has its least, and the run has enough invoices")
   Plan { ..self, rounds, drawn }
 }
@@ -185,6 +206,13 @@ fn check_size(run: Run, size: Positive) {
 // An invoice is very large if it's worth one place in the sample by itself.
 fn default_threshold(run: Run, size: Positive) -> Threshold {
   Money.units(max(run.total_magnitude.units.ceil_div(size), 1))
+}
+
+// A run can't tell how much was left off a small bill, so it's taken to be an ordinary one's worth.
+// `others` are the magnitudes of the invoices that aren't very large.
+fn default_allowance(others: [Amount], very_large: Threshold) -> Allowance {
+  count = others.count(amount => amount > 0)
+  if count == 0 { very_large } else { others.sum(amount => Money(amount)).div(count, :up) }
 }
 
 // More than ten bands gain little, and so does a band with only a few places in the sample.

@@ -13,6 +13,13 @@ test "by default, an invoice is very large if it's the total over the sample siz
   expect plan.very_large == 33.34
 }
 
+test "by default, the allowance is the average invoice that's neither zero nor very large" {
+  request = Request { size: 4, very_large: 500 }
+  expect draw(run_of([0, 0, 10, -20, 30.01, 500, -700]), terms, request).allowance == 20.01
+  expect draw(run_of([0, 0, 10, 20, 500]), terms, request).allowance == 15
+  expect draw(run_of([0, 0, 0, each(0, 500)]), terms, request).allowance == 500
+}
+
 test "the seed decides the sample, and the order of the rows doesn't" {
   run = phone_bills(2000)
   request = Request { size: 120 }
@@ -99,6 +106,7 @@ test "a plan from an earlier release is read, with or without a checksum" {
     `"rounds": 1, "drawn": [{"id": "é", "amount": -5}]`,
   ]
   plan = Plan.from_json("\{{checksum}{fields.join("\r\n")}}")
+  expect plan.allowance == 0
   expect plan.terms == terms and plan.drawn == [Invoice { id: "é", amount: -5 }]
 }
 

@@ -42,6 +42,7 @@ fn describe_plan(plan: Plan) -> Text {
   """
     Sample:     {size} of {count} invoices, from seed {terms.seed}, in {plan.rounds.with_noun("round")}
     Very large: {money.format(plan.very_large)} or more
+    Allowance:  {money.format(plan.allowance)} of error on any invoice, however small
     Tolerance:  {money.format(terms.tolerance)} of overcharges, at {terms.confidence.text().without_trailing_zeros()}% confidence
 
     {numeric_table(rows)}
@@ -104,7 +105,7 @@ fn projected(evaluation: Evaluation, projections: Projections, run_size: Int) ->
     {sections.join("\n")}
     Bounds are two-sided, at {level.text().without_trailing_zeros()}% confidence. The difference and ratio bounds are too narrow
     when errors are few, so the verdict uses the conservative ones. Those assume that no unseen
-    error is larger than both the largest invoice and the largest error in its band.
+    error is larger than the allowance, or its band's largest invoice or error if that's more.
 
     """
 }

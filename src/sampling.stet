@@ -1,16 +1,16 @@
 // Draws invoices at random from each band, without replacement.
 import random { Rng }
 import ./allocation { Demand }
-import ./bands { Band }
+import ./bands { Allowance, Band }
 import ./billing { Invoice, Run, has_no_repeats }
 
 // A band's variance can't be estimated from fewer invoices than this.
 pub fn least_sample(band: Band) -> Size { min(band.count, 2) }
 
 // What a band needs, when `drawn` of its invoices are in the sample and `waiting` aren't.
-pub fn demand(band: Band, drawn: Size, waiting: Size) -> Demand {
+pub fn demand(band: Band, allowance: Allowance, drawn: Size, waiting: Size) -> Demand {
   least = min(max(least_sample(band) - drawn, 0), waiting)
-  Demand { weight: band.exposure(), drawn, least, most: waiting }
+  Demand { weight: band.exposure(allowance), drawn, least, most: waiting }
 }
 
 // Returns `drawn` and then enough new invoices to make `size`. Returns none if that's more than the
@@ -18,6 +18,7 @@ pub fn demand(band: Band, drawn: Size, waiting: Size) -> Demand {
 pub fn top_up(
   run: Run,
   all_bands: [Band],
+  allowance: Allowance,
   drawn: [Invoice],
   size: Size,
   edit rng: Rng,
@@ -39,7 +40,7 @@ pub fn top_up(
 
   room: List<Size> = List.filled_by(all_bands.size, at => homes.count(home => home == at))
   demands = List.filled_by(all_bands.size, at => {
-    demand(all_bands[at], drawn.count(invoice => all_bands[at].holds(invoice)), room[at])
+    demand(all_bands[at], allowance, drawn.count(invoice => all_bands[at].holds(invoice)), room[at])
   })
 
   shares = try allocation.allocate(demands, try Size.of(size - drawn.size))

@@ -6,12 +6,12 @@ fn small_run() -> Run {
 }
 
 fn small_bands() -> List<Band> {
-  bands.divide(small_run().invoices.map(invoice => invoice.magnitude()), 2)
+  bands.divide(small_run().invoices.map(invoice => invoice.magnitude()), 2, allowance: 0)
 }
 
 fn sample_of(size: Size, seed: Int, drawn: [Invoice] = []) -> List<Invoice>? {
   var rng = random.new(seed)
-  top_up(small_run(), small_bands(), drawn, size, edit rng)
+  top_up(small_run(), small_bands(), allowance: 0, drawn, size, edit rng)
 }
 
 expect sample_of(each(0, 3, 11), 1) is none

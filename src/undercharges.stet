@@ -18,7 +18,10 @@ pub proof fn undercharges_are_ignored(plan: Plan, one: Corrections, other: Corre
     same_overcharges(plan, home, plan.drawn, one, other)
   }
 
-  if stratify(plan, one) returns a and stratify(plan, other) returns b { same_evidence(a, b) }
+  if stratify(plan, one) returns a and stratify(plan, other) returns b {
+    same_evidence(a, b, plan.allowance)
+  }
+
   prove plan.drawn.all(invoice => one.has(invoice.id))
     == plan.drawn.all(invoice => other.has(invoice.id))
 }
@@ -65,7 +68,7 @@ proof fn same_overcharges(
     == overcharges_of(checks_in(plan, home, invoices, other))
 }
 
-proof fn same_evidence(one: [Stratum], other: [Stratum]) {
+proof fn same_evidence(one: [Stratum], other: [Stratum], allowance: Allowance) {
   require one.size == other.size
   require every at in 0..one.size {
     one[at].band == other[at].band
@@ -73,8 +76,8 @@ proof fn same_evidence(one: [Stratum], other: [Stratum]) {
       and overcharges_of(one[at].checks) == overcharges_of(other[at].checks)
   }
 
-  claim if bounds.gather(one, :overcharge) returns a
-      and bounds.gather(other, :overcharge) returns b {
+  claim if bounds.gather(one, :overcharge, allowance) returns a
+      and bounds.gather(other, :overcharge, allowance) returns b {
     a == b
   }
 }
