@@ -37,6 +37,22 @@ test "the suggested size is a quarter more than is needed" {
   expect findings(first.extended(run, size * 7 / 10), percent).verdict == :sample_more
 }
 
+// Most of the bills are zero, so they need most of the sample.
+test "the suggested sizes leave room for errors on zero bills" {
+  run = run_of(List.filled_by(5000, at => if at % 10 == 0 { Amount(150) } else { 0 }))
+  strict = Terms { ..terms, tolerance: 3000 }
+  request = Request { size: 100, very_large: 1000, allowance: 45 }
+  first = plan.draw(run, strict, request)
+  needed = size_to_accept(first) else panic("100 invoices are too few")
+  expect size_to_accept(plan.draw(run, strict, Request { ..request, size: needed })) is none
+  expect size_to_accept(plan.draw(run, strict, Request { ..request, size: needed * 9 / 10 }))
+    is not none
+
+  size = size_to_decide(first, findings(first, 0))
+  expect findings(first.extended(run, size * 4 / 5), 0).verdict == :accept
+  expect findings(first.extended(run, size * 7 / 10), 0).verdict == :sample_more
+}
+
 test "a tolerance of zero takes the whole run" { expect size_to_accept(audit(0)) == 5000 }
 
 test "a sample that's too small to accept is noticed before anyone checks it" {

@@ -416,8 +416,7 @@ test "a seed gives the same second round in every release" with scenarios {
   with_tool(() => {
     _ = run_command(draw_without_allowance)
     _ = run_command("extend run.csv audit --size 15")
-    text = read_file("audit/sheet-2.csv") else panic("the sheet was written")
-    expect csv.rows(text, ',')[1..].map(cells => cells[0]).join(" ") == "m1 m2 m5 m7 s0 s15 s17"
+    expect ids_on_sheet(2) == "m1 m2 m5 m7 s0 s15 s17"
   })
 }
 
@@ -460,5 +459,207 @@ test "two commands at once act as if one ran after the other" (
   with_tool(() => {
     _ = run_command(draw_command)
     check_concurrent(first.arguments, second.arguments)
+  })
+}
+
+// 24 zero bills, 16 of 30.00, a credit of 30.01, 12 bills of 90.00 and one of 5,000.00.
+fn run_with_zero_bills() -> Text {
+  var text = "invoice,amount\nC01,-30.01\nBIG,5000.00\n"
+  for at in 1..=24 { text.add("Z{at.zero_pad(2)},0.00\n") }
+  for at in 1..=16 { text.add("P{at.zero_pad(2)},30.00\n") }
+  for at in 1..=12 { text.add("Q{at.zero_pad(2)},90.00\n") }
+  text
+}
+
+const draw_zero_bills = "draw run.csv audit --size 17 --seed 7 --tolerance 600 --bands 3"
+
+fn ids_on_sheet(round: Int) -> Text {
+  text = read_file("audit/sheet-{round}.csv") else panic("the sheet was written")
+  csv.rows(text, ',')[1..].map(cells => cells[0]).join(" ")
+}
+
+test "the allowance decides the cuts, the shares, the bounds and the suggested sizes"
+    with scenarios {
+  with_tool(() => {
+    write_file("run.csv", run_with_zero_bills())
+    expect run_command(draw_zero_bills) == CommandResult {
+      stdout: """
+        Sample:     17 of 54 invoices, from seed 7, in 1 round
+        Very large: 387.65 or more
+        Allowance:  54.83 of error on any invoice, however small
+        Tolerance:  600.00 of overcharges, at 95% confidence
+
+        Band            From        To  Invoices     Total  Drawn
+        1               0.00     30.01        41    510.01     11
+        2              90.00     90.00        12  1,080.00      5
+        very large  5,000.00  5,000.00         1  5,000.00      1
+        all                                   54  6,590.01     17
+
+        Enter each invoice's correct amount in audit/sheet-1.csv, even if it was billed correctly.
+        Note: even with no errors, this sample is too small for the run to be accepted. With these bands, it needed about 30.
+
+        """,
+    }
+
+    expect ids_on_sheet(1) == "BIG P03 Q03 Q04 Q06 Q08 Q09 Z02 Z03 Z04 Z08 Z13 Z14 Z18 Z19 Z21 Z22"
+    fill_in("audit/sheet-1.csv", [("Z02", "-45.00")])
+    expect run_command("report audit") == CommandResult {
+      exit_code: 3,
+      stdout: """
+        Sample:     17 of 54 invoices, from seed 7, in 1 round
+        Very large: 387.65 or more
+        Allowance:  54.83 of error on any invoice, however small
+        Tolerance:  600.00 of overcharges, at 95% confidence
+
+        Band            From        To  Invoices     Total  Drawn
+        1               0.00     30.01        41    510.01     11
+        2              90.00     90.00        12  1,080.00      5
+        very large  5,000.00  5,000.00         1  5,000.00      1
+        all                                   54  6,590.01     17
+
+        Overcharges: 1 found, for 45.00
+          Whole run     Estimate  Lower     Upper
+          Difference      167.73  45.00    475.45
+          Ratio           223.77  45.00    535.70
+          Conservative            45.00  1,112.59
+          Error rate       7.41%  1.85%    38.89%
+
+        Undercharges: none found, which doesn't show that there are none
+          They could affect up to 25.93% of invoices, and come to as much as 796.80.
+
+        Overcharges less undercharges
+          Whole run   Estimate    Lower   Upper
+          Difference    167.73  -139.99  475.45
+          Ratio         223.77   -88.17  535.70
+
+        Bounds are two-sided, at 95% confidence. The difference and ratio bounds are too narrow
+        when errors are few, so the verdict uses the conservative ones. Those assume that no unseen
+        error is larger than the allowance, or its band's largest invoice or error if that's more.
+
+        Verdict: SAMPLE MORE
+        Overcharges are between 45.00 and 1,112.59, so they could be on either side of the tolerance of 600.00.
+        If the errors go on at this rate, extending the sample to 54 should decide it.
+
+        """,
+    }
+
+    expect run_command("extend run.csv audit --size 30") == CommandResult {
+      stdout: """
+        Sample:     30 of 54 invoices, from seed 7, in 2 rounds
+        Very large: 387.65 or more
+        Allowance:  54.83 of error on any invoice, however small
+        Tolerance:  600.00 of overcharges, at 95% confidence
+
+        Band            From        To  Invoices     Total  Drawn
+        1               0.00     30.01        41    510.01     20
+        2              90.00     90.00        12  1,080.00      9
+        very large  5,000.00  5,000.00         1  5,000.00      1
+        all                                   54  6,590.01     30
+
+        Enter each invoice's correct amount in audit/sheet-2.csv, even if it was billed correctly.
+
+        """,
+    }
+  })
+}
+
+test "if every ordinary bill is zero, the allowance is the very large amount" with scenarios {
+  with_tool(() => {
+    write_file("run.csv", "invoice,amount\nA,0.00\nB,0.00\nC,0.00\nD,0.00\nE,0.00\nF,100.00\n")
+    expect run_command("draw run.csv audit --size 3 --seed 1 --tolerance 0") == CommandResult {
+      stdout: """
+        Sample:     3 of 6 invoices, from seed 1, in 1 round
+        Very large: 33.34 or more
+        Allowance:  33.34 of error on any invoice, however small
+        Tolerance:  0.00 of overcharges, at 95% confidence
+
+        Band          From      To  Invoices   Total  Drawn
+        1             0.00    0.00         5    0.00      2
+        very large  100.00  100.00         1  100.00      1
+        all                                6  100.00      3
+
+        Enter each invoice's correct amount in audit/sheet-1.csv, even if it was billed correctly.
+        Note: even with no errors, this sample is too small for the run to be accepted. With these bands, it needed about 6.
+
+        """,
+    }
+
+    expect ids_on_sheet(1) == "A D F"
+    fill_in("audit/sheet-1.csv")
+    expect report()
+      == (
+        3,
+        """
+            Overcharges: none found, which doesn't show that there are none
+              They could affect up to 50.00% of invoices, and come to as much as 100.02.
+
+            Undercharges: none found, which doesn't show that there are none
+              They could affect up to 50.00% of invoices, and come to as much as 100.02.
+
+            Bounds are two-sided, at 95% confidence. The difference and ratio bounds are too narrow
+            when errors are few, so the verdict uses the conservative ones. Those assume that no unseen
+            error is larger than the allowance, or its band's largest invoice or error if that's more.
+
+            Verdict: SAMPLE MORE
+            Overcharges are between 0.00 and 100.02, so they could be on either side of the tolerance of 0.00.
+            If the errors go on at this rate, extending the sample to 6 should decide it.
+
+            """,
+      )
+  })
+}
+
+// The plan that `draw_zero_bills` saved before audits had an allowance, apart from its layout.
+const earlier_plan: Str = embed "../test/plan-without-allowance.json"
+
+test "an earlier audit, or one with an allowance of 0, has the samples and figures that it had"
+    with scenarios {
+  saved: Text? = each(some(earlier_plan), without_checksum(earlier_plan), none)
+  with_tool(() => {
+    write_file("run.csv", run_with_zero_bills())
+    head = """
+      Sample:     17 of 54 invoices, from seed 7, in 1 round
+      Very large: 387.65 or more
+      Allowance:  0.00 of error on any invoice, however small
+      Tolerance:  600.00 of overcharges, at 95% confidence
+
+      Band            From        To  Invoices     Total  Drawn
+      1               0.00      0.00        24      0.00      2
+      2              30.00     30.01        17    510.01      5
+      3              90.00     90.00        12  1,080.00      9
+      very large  5,000.00  5,000.00         1  5,000.00      1
+      all                                   54  6,590.01     17
+
+      """
+    expect run_command("{draw_zero_bills} --allowance 0") == CommandResult {
+      stdout: "{head}\nEnter each invoice's correct amount in audit/sheet-1.csv, even if it was billed correctly.\n",
+    }
+
+    expect ids_on_sheet(1) == "BIG P03 P10 P12 P15 P16 Q03 Q04 Q05 Q06 Q07 Q08 Q09 Q11 Q12 Z13 Z21"
+    if saved is some(text) { write_file("audit/plan.json", text) }
+    fill_in("audit/sheet-1.csv")
+    expect run_command("report audit") == CommandResult {
+      stdout: """
+        {head}
+        Overcharges: none found, which doesn't show that there are none
+          They could affect up to 68.52% of invoices, and come to as much as 442.67.
+
+        Undercharges: none found, which doesn't show that there are none
+          They could affect up to 68.52% of invoices, and come to as much as 442.67.
+
+        Bounds are two-sided, at 95% confidence. The difference and ratio bounds are too narrow
+        when errors are few, so the verdict uses the conservative ones. Those assume that no unseen
+        error is larger than the allowance, or its band's largest invoice or error if that's more.
+
+        Verdict: ACCEPT
+        Overcharges are at most 442.67, which is within the tolerance of 600.00.
+
+        """,
+    }
+
+    expect run_command("extend run.csv audit --size 30").stdout
+      .contains("Allowance:  0.00 of error")
+    expect ids_on_sheet(2) == "C01 P01 P02 P04 P05 P06 P09 P11 P13 P14 Q01 Q02 Q10"
+    expect report().0 == 4
   })
 }

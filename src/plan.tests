@@ -96,6 +96,19 @@ test "a saved plan with any character lost, added or changed reads as it was, or
   }
 }
 
+test "a saved plan whose allowance has been changed, lost or added is refused" {
+  run = run_of([0, 0, 0, 45, 45])
+  (allowance, before, after): (Allowance, Str, Str) = each(
+    (45, `"allowance": 45.00`, `"allowance": 4.00`),
+    (45, `"allowance": 45.00,`, ""),
+    (0, `"rounds"`, `"allowance": 45.00, "rounds"`),
+  )
+  text = draw(run, terms, Request { size: 4, very_large: 100, allowance }).to_json()
+  expect Plan.from_json(text.replace(before, after)) fails Problem {
+    message: "it has changed since it was saved",
+  }
+}
+
 // Audits that are under way would be refused if the checksum were worked out differently.
 test "a plan from an earlier release is read, with or without a checksum" {
   checksum =
