@@ -27,6 +27,7 @@ pub fn gather(strata: [Stratum], direction: Measure, allowance: Allowance) -> Li
 
   claim result.any(band => band.drawn < band.count)
     == strata.any(stratum => stratum.drawn < stratum.band.count)
+  claim result.all(band => band.cap >= allowance.units)
 
   strata.map(stratum => amounts(stratum, direction, allowance))
 }

@@ -63,6 +63,15 @@ pub fn evaluate(plan: Plan, corrections: Corrections) -> Evaluation {
     projections.overcharges.invoices.high >= 1 and projections.undercharges.invoices.high >= 1
   }
 
+  // Nor does it show that an undrawn invoice, however small, isn't out by the whole allowance.
+  claim if plan.drawn.size < plan.bands.sum(band => band.count)
+      and result.projections is some(projections) {
+    projections.overcharges.cents.high
+        >= overcharged(plan.drawn, corrections) + plan.allowance.units
+      and projections.undercharges.cents.high
+        >= undercharged(plan.drawn, corrections) + plan.allowance.units
+  }
+
   strata = stratify(plan, corrections)
   tail = verdict.risk_for_round(plan.terms.confidence, plan.rounds)
   unchecked = plan.drawn.filter(invoice => not corrections.has(invoice.id))

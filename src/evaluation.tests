@@ -219,6 +219,7 @@ test "the upper bounds leave room for any undrawn invoice to be out by an ordina
     return
   }
 
+  expect audit.allowance.units == ordinary_bill(run, 300)
   if audit.drawn.size == run.invoices.size { return }
 
   result = evaluate(

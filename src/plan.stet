@@ -125,6 +125,14 @@ pub fn draw(run: Run, terms: Terms, request: Request) -> Plan uses nothing {
     }
   }
 
+  // Only the user can have an audit allow for no error on a zero bill.
+  claim if succeeds {
+    match request.allowance {
+      some(chosen) => result.allowance == chosen
+      none => result.allowance > 0
+    }
+  }
+
   size = request.size
   check_size(run, size)
   very_large = request.very_large else default_threshold(run, size)
