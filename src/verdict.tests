@@ -1,5 +1,6 @@
 // Works out the chance of wrongly accepting a run over several rounds, with no luck in it. The
-// bounds have the least to spare when every bill is the same and each error is a whole bill.
+// bounds have the least to spare when every bill is the same, and each error is a whole bill or the
+// whole allowance.
 import ./bands { Band }
 import ./billing { Invoice }
 import ./evaluation
@@ -9,29 +10,48 @@ import ./plan { Plan, Terms }
 const run_size = 1_000_000
 const wrong_invoices = 20_000
 
-// Whether a sample that finds this many errors accepts the run, whose bills are all 1.00. The
-// tolerance is a cent below the truth, so it never should.
-fn accepts(confidence: Confidence, round: Positive, size: Size, errors: Size) -> Bool {
+// Each error is 1.00, on a run whose bills are all the same.
+table Bills | amount: Amount | allowance: Amount {
+  whole     | 1              | 0
+  zero      | 0              | 1
+}
+
+// Whether a sample that finds this many errors accepts the run. The tolerance is a cent below the
+// truth, so it never should.
+fn accepts(
+  bills: Bills,
+  confidence: Confidence,
+  round: Positive,
+  size: Size,
+  errors: Size,
+) -> Bool {
+  amount = bills.amount
   audit = Plan {
     terms: Terms { seed: 0, tolerance: Money(wrong_invoices) - 0.01, confidence },
     run_fingerprint: "",
     very_large: 2,
-    bands: [Band { smallest: 1, largest: 1, count: run_size, total: Money(run_size) }],
+    allowance: bills.allowance,
+    bands: [Band { smallest: amount, largest: amount, count: run_size, total: amount * run_size }],
     rounds: round,
-    drawn: List.filled_by(size, at => Invoice { id: "{at}", amount: 1 }),
+    drawn: List.filled_by(size, at => Invoice { id: "{at}", amount }),
   }
 
   var corrections = Map<Text, Amount>()
   for at, invoice in audit.drawn {
-    corrections[invoice.id] = if at < errors { 0 } else { 1 }
+    corrections[invoice.id] = if at < errors { amount - 1 } else { amount }
   }
 
   evaluation.evaluate(audit, corrections).verdict is :accept
 }
 
-fn least_size_to_accept(confidence: Confidence, round: Positive, errors: Size) -> Size {
+fn least_size_to_accept(
+  bills: Bills,
+  confidence: Confidence,
+  round: Positive,
+  errors: Size,
+) -> Size {
   sizes = List.filled_by(2048, at => Size(20 + at))
-  sizes[sizes.partition_point(size => not accepts(confidence, round, size, errors))]
+  sizes[sizes.partition_point(size => not accepts(bills, confidence, round, size, errors))]
 }
 
 // The auditor gives up on the run after finding more errors than this.
@@ -57,13 +77,16 @@ fn chances_of_errors(drawn: Size, errors: Size, size: Size) -> List<F64> {
 // errors. If every round had the first one's bounds, 95% confidence would leave a risk of over 8%.
 test "the risk of wrongly accepting stays within what the confidence leaves, over six rounds" {
   set_time_limit(120s)
+  bills = each(Bills.all)
   confidence: Confidence = each(50, 95, 99)
 
   // The chance that the audit is still going on, for each size and number of errors.
   var undecided = Map.of_pairs([((Size(0), Size(0)), 1.0)]), risk = 0.0
   for round in 1..=6 {
-    sizes =
-      List.filled_by(most_errors + 1, errors => least_size_to_accept(confidence, round, errors))
+    sizes = List.filled_by(
+      most_errors + 1,
+      errors => least_size_to_accept(bills, confidence, round, errors),
+    )
     var next = Map<(Size, Size), F64>()
     for (drawn, errors), chance in undecided {
       size = sizes[errors]
