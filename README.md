@@ -25,10 +25,10 @@ Part of the report:
 
     Overcharges: 6 found, for 30.00
       Whole run       Estimate      Lower         Upper
-      Difference    137,649.41  17,543.12    257,755.69
-      Ratio         138,703.53  18,635.91    258,771.14
-      Conservative              39,701.35  1,130,072.78
-      Error rate         2.76%      0.79%         7.64%
+      Difference    129,428.80  23,988.14    234,869.47
+      Ratio         131,818.21  26,699.76    236,936.66
+      Conservative              44,711.69  1,306,849.50
+      Error rate         2.59%      0.89%         5.85%
 
     Verdict: SAMPLE MORE
 
@@ -46,7 +46,11 @@ the run is accepted.
 | `--tolerance AMOUNT` | The most overcharging that's acceptable across the run |
 | `--confidence PERCENT` | 95 by default |
 | `--very-large AMOUNT` | Every invoice of this amount or more is drawn. By default, the run's total over the size |
+| `--allowance AMOUNT` | The error to allow for on any invoice, however small. By default, the average of the invoices that are neither zero nor very large |
 | `--bands N` | The most bands for the other invoices. By default, up to 10 |
+
+An audit that was saved before there were allowances has one of 0.00, and `--allowance 0` repeats
+its draw.
 
 | `report`'s verdict | When | Exit code |
 |-|-|-|
@@ -59,17 +63,18 @@ Any command exits with 2 if it can't do its job.
 
 ## The method
 
-- **Bands and allocation.** A band's errors are assumed to scale with its largest invoice. The cuts
-  are chosen to make the sum of count × largest invoice least, and the sample is shared by Neyman
-  allocation on that weight.
+- **Bands and allocation.** A band's largest error is taken to be its largest invoice, or the
+  allowance if that's more. The cuts are chosen to make the sum of count × largest error least, and
+  the sample is shared by Neyman allocation on that weight.
 - **Difference and ratio estimates** are the stratified mean difference and the combined ratio, with
   Student's t bounds. Those bounds are too narrow when errors are few.
 - **Conservative bounds** are Stringer's, and so are those on the error rate. They allow for rare
-  errors as large as a whole bill, so 300 clean invoices still leave room for overcharges of about
-  1.5% of the run. They assume that no unseen error is larger than both the largest invoice and the
-  largest error in its band. That holds for overcharges unless a bill should have been negative,
-  but a small bill can be undercharged by far more. **So a run whose zero or small bills left out
-  large credits can be wrongly accepted,** and its undercharges can be far above their bound.
+  errors as large as a whole bill or the allowance, so 300 clean invoices from the example's run
+  still leave room for overcharges of about 1.8% of it. They assume that no unseen error is larger
+  than the allowance, or its band's largest invoice or found error if that's more. **So an unseen
+  error above both the allowance and its band's largest invoice can still escape the bounds,** and
+  get a run wrongly accepted. If you expect such errors, such as large credits or charges that were
+  left off small bills, raise `--allowance`. That takes a larger sample.
 - **Rounds.** Each extension is another chance of a wrong verdict, so later rounds use wider
   bounds: 95%, then 98.33%, then 99.16%. That's meant to keep the risk of wrongly accepting within
   5% over all of them. At a confidence of 99.9% or more, choosing each size in order to get a run
@@ -84,8 +89,9 @@ Proved, with where each proof stops:
   allocation, are only tested.
 - **Repeating a draw.** A draw uses only the invoices, the options and the seed, and the order of
   the invoices makes no difference.
-- **Extending.** It keeps all that was drawn, and the seed, tolerance, confidence, very large amount
-  and bands. It only succeeds if the saved sample is one of this run, which it checks on every call.
+- **Extending.** It keeps all that was drawn, and the seed, tolerance, confidence, very large amount,
+  allowance and bands. It only succeeds if the saved sample is one of this run, which it checks on
+  every call.
 - **Writing the sheets.** The first sheet gets one row for each invoice in the sample, and each
   later one gets one for each invoice that its round added, with the billed amount and a blank
   `correct` cell. The plan is only saved once that sheet is there. Turning those rows into CSV is
@@ -100,6 +106,10 @@ Proved, with where each proof stops:
 - **No errors found.** Unless the whole run was drawn, the upper bounds on how many invoices are
   overcharged and undercharged are each at least one, and one invoice never rounds up to 0%. That
   the report rounds those bounds up is only tested.
+- **The allowance.** Unless the whole run was drawn, the conservative upper bounds on the amounts
+  overcharged and undercharged are each at least what was found plus the allowance. A draw has the
+  allowance that was asked for, or one above zero if none was. That the default is the average, and
+  that the cuts, the shares and the suggested sizes use the allowance, are only tested.
 - **Undercharges.** The overcharges and the undercharges found are each the exact total over the
   checked invoices, and overcharges above the tolerance reject the run. The verdict, and the
   conservative bounds on the overcharges' amount and rate, are the same whatever was undercharged.
@@ -111,11 +121,14 @@ Only tested:
 - The estimates and bounds, against worked examples and published tables.
 - How often the conservative bounds miss the truth. For five kinds of fault, 2,000 simulated
   one-round audits try the amount and the rate of both overcharges and undercharges, and 1,000
-  three-round audits try those of overcharges. Undercharges that are larger than their band's
-  invoices are only tried against the bounds on the rate.
+  three-round audits try those of overcharges, with the default allowance and again with 0. Another
+  1,200 three-round audits try the amounts, with errors as large as the allowance on zero and small
+  bills. Errors above both the allowance and their band's invoices are only tried against the bounds
+  on the rate of undercharges.
 - That the risk of wrongly accepting stays within 5% over several rounds. Besides those audits, it's
-  worked out exactly for a run of equal bills, and an auditor who sizes each of six rounds so as to
-  accept it.
+  worked out exactly for a run of equal bills and for one of zero bills, with an auditor who sizes
+  each of six rounds so as to accept it.
+- That earlier audits, and draws with `--allowance 0`, keep their samples and figures.
 - That a draw or an extension is refused only when it should be, and that `draw` passes on the
   options that it's given.
 - Reading and writing plan.json, the report's text and the suggested sizes.
