@@ -1,24 +1,7 @@
 # Notes
 
 ## Open questions about the spec
-- **What makes a run acceptable?** The spec doesn't say. The user gives a tolerance, which is the
-  most overcharging that they'd accept across the run. Undercharges are reported, but they don't
-  offset overcharges and don't affect the verdict.
-- **Which bounds decide?** The usual bounds on difference and ratio estimates are too narrow when
-  errors are rare, and have no width when none is found. So the verdict rests on Stringer bounds,
-  which allow for errors that the sample missed.
-- **What is "very large"?** The user may say. Otherwise it's the run's total over the sample size.
-- **What if some invoices are unchecked?** There's no estimate and no upper bound. Unless the
-  checked ones are enough to reject the run, there's a fourth verdict: finish checking.
-- **May the auditor choose each round's size after seeing the last?** Today they may. In a Poisson
-  model, one who chose the sizes to get a bad run accepted stayed within the risk at 95% confidence
-  (4.6%), but not at 99.9% (0.11%) or 99.99% (0.012%). The alternative is to fix the sizes at the
-  first draw.
-- **Should every id with a digit be marked on a sheet?** A spreadsheet may turn one such as MAR12
-  into a date, and the report then refuses that row. Marking would show each as 'INV-0000001.
-- **Should a file have to end with a line break?** Today it needn't, since some spreadsheets write
-  none. So a run that's cut short can pass for a smaller one, and a sheet that's cut inside its last
-  amount is read with the digits that are left.
+None.
 
 ## Rules that must always hold
 1. The bands' allocations add up to exactly the sample size that I asked for.
@@ -32,7 +15,8 @@
 9. While any invoice is undrawn, each conservative upper bound on an amount is at least what was
    found plus the allowance.
 10. A run that's overcharged above my tolerance, by errors no larger than the allowance, is accepted
-    no more often than my confidence permits, even if they're all on zero bills.
+    no more often than my confidence permits, even if they're all on zero bills. The owner has
+    accepted one exception, which README.md gives: rounds sized to accept, at 99.9% or more.
 
 ## Other rules
 - An amount, in a file or an option, has a point and no separators, at most two decimal places and
@@ -49,8 +33,9 @@
   every invoice is zero or very large, it's the very large amount.
 - The seed, tolerance, confidence, bands, very large amount and allowance are fixed by the first
   draw.
-- A sample can be extended whatever its verdict, but only from the very same invoices. A saved
-  plan whose bands or sample don't match them is refused as damaged.
+- A sample can be extended whatever its verdict, and its size chosen after seeing the last round,
+  but only from the very same invoices. A saved plan whose bands or sample don't match them is
+  refused as damaged.
 - A plan whose values have changed since it was saved is refused as damaged. One from before plans
   had a checksum is still read, and gains one when it's extended.
 - A sheet's rows and columns may be reordered, and columns added. A missing row is unchecked. A row

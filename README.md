@@ -16,7 +16,8 @@ example makes up a million invoices, and a script stands in for the people who c
 
 `draw` prints the bands and writes `plan.json` and `sheet-1.csv` in the audit's folder. In the
 sheet's `correct` column, enter what each invoice should have been, even if it was right. A blank
-means unchecked.
+means unchecked. In a spreadsheet, open the `invoice` column as text, or an id such as MAR12 may be
+turned into a date, and its row refused.
 
     sh examples/fill-sheet.sh tmp/audit/sheet-1.csv
     out/billing-audit report tmp/audit
@@ -60,6 +61,10 @@ its draw.
 | Finish checking | Some invoices are unchecked, and the others don't reject the run | 4 |
 
 Any command exits with 2 if it can't do its job.
+
+A file needn't end with a line break, so **one that's cut short can go unnoticed.** A run then
+passes for a smaller one, and a sheet's last amount is read with the digits that are left. Compare
+the run's count of invoices, which each command prints, with the billing system's.
 
 ## The method
 
