@@ -94,9 +94,9 @@ Proved, with where each proof stops:
   allocation, are only tested.
 - **Repeating a draw.** A draw uses only the invoices, the options and the seed, and the order of
   the invoices makes no difference.
-- **Extending.** It keeps all that was drawn, and the seed, tolerance, confidence, very large amount,
-  allowance and bands. It only succeeds if the saved sample is one of this run, which it checks on
-  every call.
+- **Extending.** It keeps all that was drawn, and the seed, tolerance, confidence, very large
+  amount, allowance and bands. It only succeeds if the saved sample is one of this run, which it
+  checks on every call.
 - **Writing the sheets.** The first sheet gets one row for each invoice in the sample, and each
   later one gets one for each invoice that its round added, with the billed amount and a blank
   `correct` cell. The plan is only saved once that sheet is there. Turning those rows into CSV is
