@@ -17,6 +17,10 @@ None.
 10. A run that's overcharged above my tolerance, by errors no larger than the allowance, is accepted
     no more often than my confidence permits, even if they're all on zero bills. The owner has
     accepted one exception, which README.md gives: rounds sized to accept, at 99.9% or more.
+11. Every cent found is under exactly one cause. For each kind of error, the causes' amounts and
+    estimates add up exactly to the report's.
+12. The list of errors has each invoice that was found wrong once, and no other.
+13. Nothing in the `cause` column changes a sample or a report.
 
 ## Other rules
 - An amount, in a file or an option, has a point and no separators, at most two decimal places and
@@ -41,10 +45,29 @@ None.
 - A sheet's rows and columns may be reordered, and columns added. A missing row is unchecked. A row
   that's repeated, isn't in the sample or has a different billed amount is refused, and so is a
   missing sheet.
+- The `cause` column is optional. A row that has nothing but a cause is skipped, like a blank one.
+  A sheet with two such columns is refused by `causes` and `errors` alone.
+- Causes lose the spaces around them, and are compared and shown with A to Z in lower case. The
+  cause of a correct or unchecked invoice is ignored, even if it's a bad split.
+- A split that repeats a name, or has an empty part as `tax=5.00;` does, is bad. `causes` refuses
+  it, with its sheet, line and invoice.
+- No name is reserved. A cause that's entered as `(none given)` joins the blank ones, and one that's
+  called `all` gets its own row above the total.
+- A cause's count of invoices is rounded to the nearest, halves up. Its estimate is rounded down,
+  and the cents still needed to reach the report's go one each to the largest fractions, by name on
+  a tie. The report's estimate keeps about 15 digits, so in trillions that may not close the gap.
+  The largest cause then takes what's left.
+- Causes are listed by estimate, largest first, and then by name in character order. While an
+  invoice is unchecked, or if the whole run was drawn, they have no estimates and go by amount.
+- `errors` lists invoices in order of id, with each cause as it was entered. Its cells and headings
+  lose the spaces around them, and all but its four amounts are marked for a spreadsheet as ids are.
+- `causes` and `errors` write no file, and refuse any audit that `report` would. `errors` also
+  refuses any run that `extend` would.
 - An invoice that can't be checked stays unchecked. Entering 0 counts it as wholly overcharged.
 - An audit or a sheet is never overwritten. An interrupted command may leave a sheet that the plan
-  doesn't count yet. While it's untouched, the same command reuses it, and one that would draw
-  differently is refused. Once it has amounts, a report is refused until the plan counts it.
+  doesn't count yet. While it's untouched, the same command reuses it, even if it's from before
+  sheets had a `cause` column, and one that would draw differently is refused. Once it has amounts,
+  a report is refused until the plan counts it.
 - A bound that the sample can't give is shown as n/a. If no error of a kind is found, only its upper
   bounds are shown. If the whole run is checked, only the totals found are.
 - A lower bound on overcharges or undercharges isn't shown below what was found, unless the
