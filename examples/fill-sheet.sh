@@ -6,6 +6,8 @@ awk -F, 'NR == 1 { print; next }
 {
   gsub(/"/, "")
   n = substr($1, 5) + 0
-  printf "%s,%s,%.2f\n", $1, $2, $2 + (n % 40 == 3 ? -5 : n % 101 == 0 ? 2 : 0)
+  error = n % 40 == 3 ? 5 : n % 101 == 0 ? -2 : 0
+  cause = n % 120 == 3 ? "roaming=4.50; tax=0.50" : error > 0 ? "late fee" : error < 0 ? "unbilled calls" : ""
+  printf "%s,%s,%.2f,%s\n", $1, $2, $2 - error, cause
 }' "$1" > "$1.new"
 mv "$1.new" "$1"

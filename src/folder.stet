@@ -76,7 +76,8 @@ fn Folder.save_round(self, plan: Plan, new_invoices: [Invoice]) {
   claim before io.save(saved_path, saved, _) {
     saved_path == @plan_path()
       and saved == plan.to_json().bytes
-      and @has_sheet(plan.rounds, sheet.blank_sheet(new_invoices).bytes)
+      and (@has_sheet(plan.rounds, sheet.blank_sheet(new_invoices).bytes)
+        or @has_sheet(plan.rounds, sheet.blank_sheet(new_invoices, has_cause: false).bytes))
   }
 
   claim before io.save_new(path, _, _) { path == @sheet_path(plan.rounds) }
@@ -86,7 +87,11 @@ fn Folder.save_round(self, plan: Plan, new_invoices: [Invoice]) {
   path = @sheet_path(plan.rounds)
   text = sheet.blank_sheet(new_invoices)
   io.save_new(path, text) catch io.Error { reason: :exists, .. } {
-    if io.read(path) != text.bytes { fail problem("{@sheet_name(plan.rounds)} is in the way") }
+    found = io.read(path)
+    if found != text.bytes and found != sheet.blank_sheet(new_invoices, has_cause: false).bytes {
+      fail problem("{@sheet_name(plan.rounds)} is in the way")
+    }
+
     io.sync_parent(path)
   }
 

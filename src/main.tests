@@ -48,15 +48,15 @@ test "draw prints the bands and writes a sheet" with scenarios {
     }
 
     expect read_file("audit/sheet-1.csv") == """
-      \u{feff}invoice,billed,correct
-      big,5000.00,
-      m0,300.00,
-      m3,330.00,
-      m4,340.00,
-      m6,360.00,
-      m8,380.00,
-      s12,22.00,
-      s5,15.00,
+      \u{feff}invoice,billed,correct,cause
+      big,5000.00,,
+      m0,300.00,,
+      m3,330.00,,
+      m4,340.00,,
+      m6,360.00,,
+      m8,380.00,,
+      s12,22.00,,
+      s5,15.00,,
 
       """
   })
@@ -108,14 +108,15 @@ test "draw says what's wrong with its input" with scenarios {
   })
 }
 
-// Fills in a sheet, with the billed amount for each invoice that isn't among the `changes`.
+// Fills in a sheet, with the billed amount for each invoice that isn't among the `changes`. It
+// leaves out the `cause` column, as the earliest sheets did.
 fn fill_in(path: Str, changes: [(Str, Str)] = []) {
   blank = read_file(path) else panic("the sheet was written")
   var filled = "invoice,billed,correct\n"
   for line in blank.lines()[1..] {
     cells = line.split(',').list()
     correct = changes.first_where(change => change.0 == cells[0])?.1 else cells[1]
-    filled.add("{line}{correct}\n")
+    filled.add("{cells[0]},{cells[1]},{correct}\n")
   }
 
   write_file(path, filled)
@@ -300,7 +301,7 @@ fn listed_on_sheets(rounds: Int) -> List<(Text, Text)> {
   for round in 1..=rounds {
     text = read_file("audit/sheet-{round}.csv") else panic("each round has a sheet")
     for cells in csv.rows(text, ',')[1..] {
-      expect cells.size == 3 and cells[2] == ""
+      expect cells[2..] == ["", ""]
       listed.push((csv.unescape_formula(cells[0]), cells[1]))
     }
   }
@@ -395,7 +396,9 @@ test "a report counts every overcharge on the folder's sheets, or is refused" wi
       path = "audit/sheet-{at + 2}.csv"
       last_row = read_file(path)?.lines().last() else panic("the sheet has a row")
       if state is :missing { remove_file(path) }
-      if state is :overcharged { write_file(path, "invoice,billed,correct\n{last_row}0\n") }
+      if state is :overcharged {
+        write_file(path, "invoice,billed,correct\n{last_row.trim_suffix(",")}0\n")
+      }
     }
 
     for extensions, saved in plans {
@@ -661,5 +664,59 @@ test "an earlier audit, or one with an allowance of 0, has the samples and figur
       .contains("Allowance:  0.00 of error")
     expect ids_on_sheet(2) == "C01 P01 P02 P04 P05 P06 P09 P11 P13 P14 Q01 Q02 Q10"
     expect report().0 == 4
+  })
+}
+
+test "a blank sheet that was left before sheets had causes is still reused" with scenarios {
+  with_tool(() => {
+    earlier = """
+      \u{feff}invoice,billed,correct
+      big,5000.00,
+      m0,300.00,
+      m3,330.00,
+      m4,340.00,
+      m6,360.00,
+      m8,380.00,
+      s12,22.00,
+      s5,15.00,
+
+      """
+    write_file("audit/sheet-1.csv", earlier)
+    expect run_command(draw_without_allowance.replace("--seed 1", "--seed 2"))
+      == refused("audit/sheet-1.csv is in the way")
+    expect run_command(draw_without_allowance).exit_code == 0
+    expect read_file("audit/sheet-1.csv") == earlier
+  })
+}
+
+// What the report says, and what an extension then prints and saves.
+fn report_and_extension(audit: Str, sheet_rows: [List<Text>]) -> (CommandResult, List<Text?>) {
+  _ = run_command(draw_without_allowance.replace("audit", audit))
+  var writer = csv.Writer.for_programs(',')
+  for cells in sheet_rows { writer.write_row(cells) }
+  write_file("{audit}/sheet-1.csv", writer.take_text())
+  reported = run_command("report {audit}")
+  expect run_command("extend run.csv {audit} --size 15").exit_code == 0
+  (reported, [read_file("{audit}/plan.json"), read_file("{audit}/sheet-2.csv")])
+}
+
+test "nothing in the cause column changes a report or the next round" (
+  causes: [Text; 9],
+  is_repeated: Bool,
+) with scenarios {
+  set_time_limit(120s)
+  lines = "invoice,billed,correct big,5000,4900 m0,300,300 m3,330,300 m4,340,340 m6,360,360 "
+    + "m8,380,380 s12,22,22 s5,15,16 ,,"
+  without = lines.words().map(line => line.split(',').map(cell => Text(cell)))
+  var with_causes = copy without
+  for at, cause in ["cause"] + causes[..] {
+    with_causes[at].push(cause)
+    if is_repeated { with_causes[at].insert(0, cause) }
+  }
+
+  with_tool(() => {
+    plain = report_and_extension("plain", without)
+    expect plain.0.exit_code == 3
+    expect report_and_extension("audit", with_causes) == plain
   })
 }

@@ -13,8 +13,8 @@ pub fn Row.amount(self, column: Size) -> Amount {
 }
 
 // Calls `handle` for each row that isn't blank. Headings may be in any case and any order, and
-// other columns are ignored.
-pub fn each_row<E>(text: Str, columns: [Str], handle: fn(Row) fails E) {
+// other columns are ignored. A row still counts as blank if it only has text under `remarks`.
+pub fn each_row<E>(text: Str, columns: [Str], handle: fn(Row) fails E, remarks: Str? = none) {
   // csv.named_reader would refuse any repeated heading, even on columns that aren't needed.
   var reader = csv.reader(text, ',')
   headings = if advance(edit reader) {
@@ -31,7 +31,8 @@ pub fn each_row<E>(text: Str, columns: [Str], handle: fn(Row) fails E) {
 
   while advance(edit reader) {
     if reader.row.size != headings.size { fail invalid(reader, :wrong_cell_count) }
-    if reader.row.all(cell => cell.is_blank()) { continue }
+    is_blank = every at, cell in reader.row { cell.is_blank() or remarks == headings[at] }
+    if is_blank { continue }
     handle(Row { line: reader.line, cells: positions.map(at => Text(reader.row[at].trim())) })
   }
 }

@@ -6,20 +6,29 @@ import ./money { Amount }
 import ./problem { problem }
 import ./rows { Row }
 
+const headings: List<Text> = ["invoice", "billed", "correct", "cause"]
+
 // The `correct` column starts empty, so that an invoice that nobody looks at stays unchecked.
-pub fn blank_sheet(invoices: [Invoice]) -> Text {
+// The earliest sheets had no `cause` column.
+pub fn blank_sheet(invoices: [Invoice], has_cause: Bool = true) -> Text {
   // After the headings, each invoice gets one row, and there are no others.
   claim csv.Writer.write_row.calls.size == 1 + invoices.size
   claim every invoice in invoices {
     any csv.Writer.write_row(_, cells) returned _ {
-      cells == [invoice.id, invoice.amount.text(), ""]
+      if has_cause {
+        cells == [invoice.id, invoice.amount.text(), "", ""]
+      } else {
+        cells == [invoice.id, invoice.amount.text(), ""]
+      }
     }
   }
 
   var writer = csv.Writer.for_people(',', [:words], line_ending: :lf)
-  writer.write_row(["invoice", "billed", "correct"])
+  width = if has_cause { 4 } else { 3 }
+  writer.write_row(headings[..width])
   for invoice in invoices.sorted_by(invoice => invoice.id[..]) {
-    writer.write_row([invoice.id, invoice.amount.text(), ""])
+    cells: List<Text> = [invoice.id, invoice.amount.text(), "", ""]
+    writer.write_row(cells[..width])
   }
 
   "\u{feff}{writer.take_text()}"  // Excel needs this mark to read UTF-8.
@@ -57,7 +66,7 @@ pub fn Returns.new(drawn: [Invoice]) -> Returns {
 }
 
 pub fn Returns.add_sheet(edit self, text: Str) {
-  rows.each_row(text, ["invoice", "billed", "correct"], row => @add_row(row))
+  rows.each_row(text, ["invoice", "billed", "correct"], row => @add_row(row), remarks: "cause")
 }
 
 fn Returns.add_row(edit self, row: Row) {

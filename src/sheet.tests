@@ -3,7 +3,7 @@ import ./problem { Problem }
 
 test "a spreadsheet won't run an id, or drop its zeros" {
   invoices = [Invoice { id: "=1+1", amount: -5 }, Invoice { id: "007", amount: 1200.5 }]
-  expect blank_sheet(invoices).lines()[1..] == [`"'007","1200.50",""`, `"'=1+1","-5.00",""`]
+  expect blank_sheet(invoices).lines()[1..] == [`"'007","1200.50","",""`, `"'=1+1","-5.00","",""`]
 }
 
 fn returns() -> Returns {
@@ -94,4 +94,13 @@ test "any id survives the trip through a sheet" (pieces: List<Piece>, last: Piec
   var back = Returns(invoices)
   back.add_sheet(blank_sheet(invoices))
   expect back.listed.keys() == [invoices[0].id] and back.corrections.is_empty()
+}
+
+test "a row with only a cause is skipped, but one with anything else needs an invoice" {
+  var back = returns()
+  back.add_sheet("invoice,billed,correct,Cause,note\n,,,tax=,\nA,10,9,tax=;,\n")
+  expect back.corrections.keys() == ["A"]
+  expect back.add_sheet(
+    "invoice,billed,correct,cause,note\n{each(",,9,tax,", ",,,tax,lost")}\n"
+  ) fails Problem { message: "line 2: invoice  isn't in the sample" }
 }

@@ -14,7 +14,7 @@ accepted=0
 for seed in $(seq 100); do
   audit=audit-$seed
   "$PROGRAM" draw run.csv "$audit" --size 300 --seed "$seed" --tolerance 100000 > out
-  awk -F, 'NR == 1 { print; next } { print $0 (substr($1, 5) + 0 <= 2500 ? "-45.00" : $2) }' \
+  awk -F, -v OFS=, 'NR > 1 { $3 = substr($1, 5) + 0 <= 2500 ? "-45.00" : $2 } { print }' \
     "$audit/sheet-1.csv" > filled.csv
   mv filled.csv "$audit/sheet-1.csv"
 
