@@ -72,3 +72,23 @@ pub fn read_run(text: Str) -> Run {
 
   Run(invoices)
 }
+
+// A run's other columns, such as the account, and some invoices' cells in them, by id.
+pub data Details { headings: List<Text>, cells: Map<Text, List<Text>> }
+
+pub fn read_details(text: Str, ids: Set<Text>) -> Details {
+  headings = rows.headings_of(text)
+  var others = List<Size>(), cells = Map<Text, List<Text>>()
+  for at, heading in headings {
+    if heading.lower_ascii() is not "invoice" | "amount" { others.push(at) }
+  }
+
+  rows.each_row(text, ["invoice"], row => {
+    id = row.cells[0]
+    if ids.has(id) {
+      cells[id] = others.map(at => Text(row.as_written[at].trim()))
+    }
+  })
+
+  Details { headings: others.map(at => headings[at]), cells }
+}

@@ -3,8 +3,8 @@ import io
 import ./billing { Invoice, Run }
 import ./evaluation { Corrections }
 import ./plan { Plan, Positive }
-import ./problem { problem }
-import ./sheet
+import ./problem { Problem, problem }
+import ./sheet { CauseCells }
 
 pub data Folder { path: Path, name: Text }
 
@@ -43,14 +43,29 @@ pub fn Folder.read_plan(self) -> Plan {
 }
 
 pub fn Folder.read_corrections(self, plan: Plan) -> Corrections {
-  @check_uncounted_sheets(plan)
   var returns = sheet.Returns(plan.drawn)
-  for round in 1..=plan.rounds {
-    text = io.read_text(@sheet_path(round))
-    returns.add_sheet(text) catch e { fail problem("{@sheet_name(round)}: {e.message}") }
-  }
-
+  @each_sheet(plan, (_, text) => returns.add_sheet(text))
   returns.corrections
+}
+
+pub fn Folder.read_corrections_and_causes(self, plan: Plan) -> (Corrections, CauseCells) {
+  var returns = sheet.Returns(plan.drawn), causes: CauseCells = Map()
+  @each_sheet(plan, (name, text) => {
+    returns.add_sheet(text)
+    sheet.add_causes(edit causes, name, text)
+  })
+
+  (returns.corrections, causes)
+}
+
+// Calls `handle` with the name and the text of each sheet that the plan counts.
+fn Folder.each_sheet(self, plan: Plan, handle: fn(Str, Str) fails Problem) {
+  @check_uncounted_sheets(plan)
+  for round in 1..=plan.rounds {
+    name = @sheet_name(round)
+    text = io.read_text(@sheet_path(round))
+    handle(name, text) catch e { fail problem("{name}: {e.message}") }
+  }
 }
 
 // An interrupted extension, or a plan that was put back from a backup, leaves sheets that the plan

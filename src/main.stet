@@ -2,12 +2,14 @@ import cli
 import io
 import system
 import ./billing
+import ./errors
 import ./evaluation
 import ./folder { Folder }
 import ./money { AmountOption }
 import ./plan { Confidence, Plan, Positive, Request, Terms }
 import ./problem { Problem, problem }
 import ./report
+import ./verdict { Verdict }
 
 // Audits a billing run for overcharges, by a sample that's checked by hand.
 type Command =
@@ -15,6 +17,7 @@ type Command =
   | report(audit: cli.File)  // estimate the errors from the checked sheets, and give a verdict
   // draw more invoices, onto a new sheet
   | extend(invoices: cli.File, audit: cli.File, ExtendOptions)
+  | errors(invoices: cli.File, audit: cli.File)  // list the invoices that were found wrong, as CSV
 
 type UnsignedOption = AmountOption where it.amount >= 0, "can't be negative"
 type ThresholdOption = AmountOption where it.amount > 0, "must be above 0"
@@ -62,8 +65,9 @@ claim never uses files except [files.read, io.make_folders, io.lock, Folder.save
 // The other codes belong to the verdicts.
 const exit_error: u8 = 2
 
-fn read_run(file: cli.File) -> billing.Run {
-  text = io.read_text(file.path())
+fn read_run(file: cli.File) -> billing.Run { parse_run(file, io.read_text(file.path())) }
+
+fn parse_run(file: cli.File, text: Str) -> billing.Run {
   billing.read_run(text) catch e { fail problem("{file.text()}: {e.message}") }
 }
 
@@ -115,11 +119,29 @@ fn print_report(folder: Folder) -> u8 {
   findings.verdict.exit_code
 }
 
+fn print_errors(invoices: cli.File, folder: Folder) -> u8 {
+  claim never uses files except [files.read]
+
+  text = io.read_text(invoices.path())
+  audit = folder.read_plan()
+  audit.check_run(parse_run(invoices, text))
+  (corrections, cause_cells) = folder.read_corrections_and_causes(audit)
+  wrong = errors.found_wrong(audit.drawn, corrections)
+  details = billing.read_details(text, Set.of(wrong.map(check => check.invoice.id)))
+  io.write_stdout(errors.to_csv(wrong, cause_cells, details))
+
+  unchecked = audit.drawn.count(invoice => not corrections.has(invoice.id))
+  if unchecked == 0 { return 0 }
+  io.print_error("billing-audit: {unchecked.with_noun("invoice")} unchecked, so more may be wrong")
+  Verdict.finish_checking.exit_code
+}
+
 fn perform(command: Command) -> u8 {
   match command {
     :draw(invoices, audit, options) => draw(invoices, folder_at(audit), options)
     :report(audit) => print_report(folder_at(audit))
     :extend(invoices, audit, options) => extend(invoices, folder_at(audit), options.size)
+    :errors(invoices, audit) => print_errors(invoices, folder_at(audit))
   }
 }
 

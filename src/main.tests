@@ -4,6 +4,7 @@ import server/scenarios {
   CommandResult, check_all_or_nothing, check_concurrent, read_file, remove_file, run_command,
   write_file,
 }
+import ./money
 
 // Thirty bills of 10.00 to 39.00, nine of 300.00 to 380.00 and one of 5,000.00.
 fn run_text() -> Text {
@@ -718,5 +719,185 @@ test "nothing in the cause column changes a report or the next round" (
     plain = report_and_extension("plain", without)
     expect plain.0.exit_code == 3
     expect report_and_extension("audit", with_causes) == plain
+  })
+}
+
+// Seventy bills of 20.14 to 29.87, ten of 150.00 to 195.00 and one of 5,000.00, largest id first.
+fn run_with_accounts() -> Text {
+  customers = ["Ann Lee", "Bo Okafor", `"Diaz, Carmen"`, "Zoë Hart"]
+  var text = "account,invoice,amount,Customer\nAC7081,B081,5000.00,Quayside Haulage\n"
+  for at in reverse 1..=80 {
+    amount =
+      money.Money.units(if at > 70 { 15_000 + 500 * (at - 71) } else { 2000 + 137 * at % 1000 })
+    text.add("AC{7000 + at},B{at.zero_pad(3)},{amount},{customers[at % 4]}\n")
+  }
+
+  text
+}
+
+// Draws ten of those invoices, and fills in their sheet.
+fn with_sheet(sheet_text: Str, scene: fn()) {
+  with_tool(() => {
+    write_file("run.csv", run_with_accounts())
+    expect run_command("draw run.csv audit --size 10 --seed 3 --tolerance 100 --bands 2")
+      == CommandResult {
+        stdout: """
+          Sample:     10 of 81 invoices, from seed 3, in 1 round
+          Very large: 846.95 or more
+          Allowance:  43.37 of error on any invoice, however small
+          Tolerance:  100.00 of overcharges, at 95% confidence
+
+          Band            From        To  Invoices     Total  Drawn
+          1              20.14     29.87        70  1,744.45      5
+          2             150.00    195.00        10  1,725.00      4
+          very large  5,000.00  5,000.00         1  5,000.00      1
+          all                                   81  8,469.45     10
+
+          Enter each invoice's correct amount in audit/sheet-1.csv, even if it was billed correctly.
+          Note: even with no errors, this sample is too small for the run to be accepted. With these bands, it needed about 81.
+
+          """,
+      }
+
+    write_file("audit/sheet-1.csv", sheet_text)
+    scene()
+  })
+}
+
+const named_causes = """
+  invoice,billed,correct,cause
+  B011,25.07,20.07,Roaming
+  B037,20.69,20.69,ok; no fault
+  B047,24.39,19.39, roaming 
+  B055,25.35,27.35,unbilled calls
+  B064,27.68,27.68,
+  B073,160.00,159.49,
+  B074,165.00,154.99,tax
+  B078,185.00,185.00,
+  B080,195.00,195.00,
+  B081,5000.00,4940.00,Discount
+
+  """
+
+const one_unchecked = """
+  invoice,billed,correct,cause
+  B011,25.07,20.07,roaming
+  B037,20.69,,tax
+  B047,24.39,19.39,roaming
+  B055,25.35,25.35,
+  B064,27.68,27.68,
+  B073,160.00,160.00,
+  B074,165.00,155.00,late fee
+  B078,185.00,185.00,
+  B080,195.00,195.00,
+  B081,5000.00,4940.00,discount
+
+  """
+
+test "errors lists the wrong invoices, with the run's other columns" with scenarios {
+  with_sheet(named_causes, () => {
+    expect run_command("errors run.csv audit") == CommandResult {
+      stdout: """
+        \u{feff}invoice,billed,correct,overcharged,undercharged,cause,account,Customer
+        B011,25.07,20.07,5.00,0.00,Roaming,AC7011,Zoë Hart
+        B047,24.39,19.39,5.00,0.00,roaming,AC7047,Zoë Hart
+        B055,25.35,27.35,0.00,2.00,unbilled calls,AC7055,Zoë Hart
+        B073,160.00,159.49,0.51,0.00,,AC7073,Bo Okafor
+        B074,165.00,154.99,10.01,0.00,tax,AC7074,"Diaz, Carmen"
+        B081,5000.00,4940.00,60.00,0.00,Discount,AC7081,Quayside Haulage
+
+        """,
+    }
+  })
+}
+
+test "errors says how many invoices are unchecked" with scenarios {
+  with_sheet(one_unchecked, () => {
+    expect run_command("errors run.csv audit") == CommandResult {
+      exit_code: 4,
+      stdout: """
+        \u{feff}invoice,billed,correct,overcharged,undercharged,cause,account,Customer
+        B011,25.07,20.07,5.00,0.00,roaming,AC7011,Zoë Hart
+        B047,24.39,19.39,5.00,0.00,roaming,AC7047,Zoë Hart
+        B074,165.00,155.00,10.00,0.00,late fee,AC7074,"Diaz, Carmen"
+        B081,5000.00,4940.00,60.00,0.00,discount,AC7081,Quayside Haulage
+
+        """,
+      stderr: "billing-audit: 1 invoice unchecked, so more may be wrong\n",
+    }
+  })
+}
+
+test "errors marks all its text for a spreadsheet, and keeps a bad split" with scenarios {
+  with_tool(() => {
+    write_file("run.csv", " 007 ,Amount,cause,INVOICE,cause\n 0042 ,-5,x, 007 ,TRUE\n1,1,,A,\n")
+    _ = run_command("draw run.csv audit --size 2 --seed 1 --tolerance 0")
+    write_file("audit/sheet-1.csv", "Cause,invoice,billed,correct\n =Tax; ,'007,-5,-7.5\n,A,1,1\n")
+    result = run_command("errors run.csv audit")
+    expect result.exit_code == 0
+      and csv.rows(result.stdout, ',').map(cells => cells.join(" ")) == [
+        "invoice billed correct overcharged undercharged cause '007 cause cause",
+        "'007 -5.00 -7.50 2.50 0.00 '=Tax; '0042 x 'TRUE",
+      ]
+  })
+}
+
+test "errors lists each wrong invoice once, from old sheets and new" (changes: [i8?; 15])
+    with scenarios {
+  set_time_limit(120s)
+  with_tool(() => {
+    _ = run_command(draw_command)
+    _ = run_command("extend run.csv audit --size 15")
+    var sheets: List<Text> = ["invoice,billed,correct\n", "invoice,billed,correct,cause\n"]
+    var expected = List<(Text, Text)>()
+    for at, (id, billed) in listed_on_sheets(2) {
+      amount = money.parse_amount(billed) else panic("the sheet has the billed amount")
+      correct = changes[at].map(cents => (amount + money.Money.units(cents % 3)).text()) else ""
+      cause = if at % 2 == 0 { "" } else { "Fault {at}" }
+      sheets[at % 2].add("{id},{billed},{correct}{if at % 2 == 0 { "" } else { ",{cause}" }}\n")
+      if correct != "" and correct != billed { expected.push((id, cause)) }
+    }
+
+    for at, text in sheets { write_file("audit/sheet-{at + 1}.csv", text) }
+    result = run_command("errors run.csv audit")
+    expect result.exit_code == if changes[..].has(none) { 4 } else { 0 }
+    expect csv.rows(result.stdout, ',')[1..].map(cells => (cells[0], cells[5])) == expected
+  })
+}
+
+test "errors refuses a run that extend would" with scenarios {
+  with_tool(() => {
+    _ = run_command(draw_command)
+    saved = without_checksum(read_file("audit/plan.json") else panic("the plan was written"))
+    (path, text): (Str, Text) = each(
+      ("run.csv", run_text().replace("s29,39", "s29,38")),
+      ("run.csv", "{run_text()}big,1\n"),
+      ("audit/plan.json", saved.replace(`"big"`, `"bug"`)),
+      ("audit/plan.json", saved.replace(`"count": 30`, `"count": 3`)),
+    )
+    write_file(path, text)
+    result = run_command("errors run.csv audit")
+    expect result.exit_code == 2 and result == run_command("extend run.csv audit --size 15")
+  })
+}
+
+test "errors refuses an audit that report would" with scenarios {
+  with_tool(() => {
+    _ = run_command(draw_command)
+    (path, text) = each(
+      ("plan.json", "[]"),
+      ("sheet-1.csv", "invoice,billed,correct,cause\nbig,5001,1,tax\n"),
+      ("sheet-2.csv", "invoice,billed,correct,cause\nm1,310,1,tax\n"),
+    )
+    write_file("audit/{path}", text)
+    reported = run_command("report audit")
+    expect reported.exit_code == 2 and run_command("errors run.csv audit") == reported
+  })
+}
+
+test "a sheet with two cause columns has no one cause to show" with scenarios {
+  with_sheet("invoice,billed,correct,cause,Cause\nB011,25.07,20.07,tax,roaming\n", () => {
+    expect run_command("errors run.csv audit")
+      == refused("audit/sheet-1.csv: two columns have the same name, on line 1")
   })
 }

@@ -180,6 +180,23 @@ pub fn Plan.extended(self, run: Run, size: Positive) -> Plan uses nothing {
   // This assumes nothing of the earlier plan, which comes from a file.
   claim if succeeds { @is_sample_of(run) and result.is_sample_of(run) }
 
+  @check_run(run)
+  check_size(run, size)
+  if size <= @drawn.size {
+    fail problem("--size is the new total, and the sample already has {@drawn.size}")
+  }
+
+  rounds = @rounds.checked_add(1) else fail problem("the plan is damaged: it has too many rounds")
+  var rng = random.stream(@terms.seed, rounds)
+  drawn = sampling.top_up(run, @bands, @allowance, @drawn, size, edit rng)
+    else panic("each band has its least, and the run has enough invoices")
+  Plan { ..self, rounds, drawn }
+}
+
+// Refuses any run but the one that the sample was drawn from.
+pub fn Plan.check_run(self, run: Run) {
+  claim if succeeds { @is_sample_of(run) }
+
   if run.fingerprint() != @run_fingerprint {
     fail problem("these aren't the invoices that the sample was drawn from")
   }
@@ -191,17 +208,6 @@ pub fn Plan.extended(self, run: Run, size: Positive) -> Plan uses nothing {
   if not @is_drawn_from(run) {
     fail problem("the plan is damaged: its sample isn't the run's")
   }
-
-  check_size(run, size)
-  if size <= @drawn.size {
-    fail problem("--size is the new total, and the sample already has {@drawn.size}")
-  }
-
-  rounds = @rounds.checked_add(1) else fail problem("the plan is damaged: it has too many rounds")
-  var rng = random.stream(@terms.seed, rounds)
-  drawn = sampling.top_up(run, @bands, @allowance, @drawn, size, edit rng)
-    else panic("each band has its least, and the run has enough invoices")
-  Plan { ..self, rounds, drawn }
 }
 
 fn check_size(run: Run, size: Positive) {

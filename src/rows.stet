@@ -4,7 +4,8 @@ import ./money { Amount }
 import ./problem { Problem, problem }
 
 // One row's cells, without the spaces around them, in the order that the columns were asked for.
-pub data Row { line: Size, cells: List<Text> }
+// `as_written` is the whole row, as the file has it.
+pub data Row { line: Size, cells: List<Text>, as_written: [Text] }
 
 pub fn Row.amount(self, column: Size) -> Amount {
   cell = @cells[column]
@@ -17,12 +18,7 @@ pub fn Row.amount(self, column: Size) -> Amount {
 pub fn each_row<E>(text: Str, columns: [Str], handle: fn(Row) fails E, remarks: Str? = none) {
   // csv.named_reader would refuse any repeated heading, even on columns that aren't needed.
   var reader = csv.reader(text, ',')
-  headings = if advance(edit reader) {
-    reader.row.map(name => name.trim().lower_ascii())
-  } else {
-    []
-  }
-
+  headings = next_headings(edit reader).map(name => name.lower_ascii())
   positions = columns.map(column => {
     if headings.count(name => name == column) > 1 { fail invalid(reader, :duplicate_column) }
     headings.find_where(name => name == column)
@@ -33,8 +29,19 @@ pub fn each_row<E>(text: Str, columns: [Str], handle: fn(Row) fails E, remarks: 
     if reader.row.size != headings.size { fail invalid(reader, :wrong_cell_count) }
     is_blank = every at, cell in reader.row { cell.is_blank() or remarks == headings[at] }
     if is_blank { continue }
-    handle(Row { line: reader.line, cells: positions.map(at => Text(reader.row[at].trim())) })
+    cells = positions.map(at => Text(reader.row[at].trim()))
+    handle(Row { line: reader.line, cells, as_written: reader.row })
   }
+}
+
+// Returns a file's headings, without the spaces around them.
+pub fn headings_of(text: Str) -> List<Text> {
+  var reader = csv.reader(text, ',')
+  next_headings(edit reader)
+}
+
+fn next_headings(edit reader: csv.Reader) -> List<Text> {
+  if advance(edit reader) { reader.row.map(name => Text(name.trim())) } else { [] }
 }
 
 // Reads the next row, or returns false if none is left.

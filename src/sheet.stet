@@ -41,6 +41,21 @@ pub fn is_blank(text: Str) -> Bool {
   entries == 0
 }
 
+// A cause as it was entered, and where.
+pub data CauseCell { text: Text, sheet_name: Text, line: Size }
+
+// The cause cells that aren't blank, by their invoices' ids.
+pub type CauseCells = Map<Text, CauseCell>
+
+// This is apart from `Returns`, so that a report never reads a cause.
+pub fn add_causes(edit causes: CauseCells, sheet_name: Str, text: Str) {
+  if not rows.headings_of(text).any(heading => heading.lower_ascii() == "cause") { return }
+  rows.each_row(text, ["invoice", "cause"], row => if not row.cells[1].is_empty() {
+    id = csv.unescape_formula(row.cells[0])
+    causes[id] = CauseCell { text: row.cells[1], sheet_name, line: row.line }
+  })
+}
+
 // What has come back so far, from any number of sheets.
 pub type Returns {
   billed: Map<Text, Amount>,

@@ -1,0 +1,47 @@
+// The list of invoices to put right.
+import csv
+import ./billing { Details, Invoice }
+import ./evaluation { Corrections }
+import ./money { Money }
+import ./sheet { CauseCells }
+import ./strata { Check }
+
+const headings: List<Text> = [
+  "invoice", "billed", "correct", "overcharged", "undercharged", "cause",
+]
+
+// Returns the invoices that were found wrong, in order of id.
+pub fn found_wrong(drawn: [Invoice], corrections: Corrections) -> List<Check> {
+  checks = drawn.filter_map(invoice => Check { invoice, correct: try corrections.get(invoice.id) })
+  checks
+    .filter(check => check.correct != check.invoice.amount)
+    .sorted_by(check => check.invoice.id[..])
+}
+
+pub fn to_csv(wrong: [Check], causes: CauseCells, details: Details) -> Text {
+  all_headings = headings + details.headings
+
+  // The four amounts stay numbers, and the rest is marked as a sheet's ids are.
+  formats = List.filled_by(all_headings.size, at => if 1 <= at <= 4 {
+    csv.ColumnFormat.general
+  } else {
+    :words
+  })
+
+  var writer = csv.Writer.for_people(',', formats, line_ending: :lf)
+  writer.write_row(all_headings)
+  for check in wrong {
+    id = check.invoice.id
+    cells: List<Text> = [
+      id,
+      check.invoice.amount.text(),
+      check.correct.text(),
+      Money.units(check.error(:overcharge)).text(),
+      Money.units(check.error(:undercharge)).text(),
+      causes.get(id)?.text else "",
+    ]
+    writer.write_row(cells + (details.cells.get(id) else panic("a drawn invoice is in the run")))
+  }
+
+  "\u{feff}{writer.take_text()}"  // Excel needs this mark to read UTF-8.
+}
