@@ -2,6 +2,7 @@ import cli
 import io
 import system
 import ./billing
+import ./causes
 import ./errors
 import ./evaluation
 import ./folder { Folder }
@@ -17,6 +18,7 @@ type Command =
   | report(audit: cli.File)  // estimate the errors from the checked sheets, and give a verdict
   // draw more invoices, onto a new sheet
   | extend(invoices: cli.File, audit: cli.File, ExtendOptions)
+  | causes(audit: cli.File)                      // break the errors down by what caused them
   | errors(invoices: cli.File, audit: cli.File)  // list the invoices that were found wrong, as CSV
 
 type UnsignedOption = AmountOption where it.amount >= 0, "can't be negative"
@@ -119,6 +121,18 @@ fn print_report(folder: Folder) -> u8 {
   findings.verdict.exit_code
 }
 
+fn print_causes(folder: Folder) -> u8 {
+  claim never uses files except [files.read]
+
+  audit = folder.read_plan()
+  (corrections, cause_cells) = folder.read_corrections_and_causes(audit)
+  findings = evaluation.evaluate(audit, corrections)
+  over = causes.break_down(findings, :overcharge, cause_cells)
+  under = causes.break_down(findings, :undercharge, cause_cells)
+  io.write_stdout(report.describe_causes(audit, findings, over, under))
+  if findings.unchecked.is_empty() { 0 } else { Verdict.finish_checking.exit_code }
+}
+
 fn print_errors(invoices: cli.File, folder: Folder) -> u8 {
   claim never uses files except [files.read]
 
@@ -141,6 +155,7 @@ fn perform(command: Command) -> u8 {
     :draw(invoices, audit, options) => draw(invoices, folder_at(audit), options)
     :report(audit) => print_report(folder_at(audit))
     :extend(invoices, audit, options) => extend(invoices, folder_at(audit), options.size)
+    :causes(audit) => print_causes(folder_at(audit))
     :errors(invoices, audit) => print_errors(invoices, folder_at(audit))
   }
 }

@@ -881,7 +881,8 @@ test "errors refuses a run that extend would" with scenarios {
   })
 }
 
-test "errors refuses an audit that report would" with scenarios {
+test "causes and errors refuse an audit that report would" with scenarios {
+  command = each("causes audit", "errors run.csv audit")
   with_tool(() => {
     _ = run_command(draw_command)
     (path, text) = each(
@@ -891,13 +892,133 @@ test "errors refuses an audit that report would" with scenarios {
     )
     write_file("audit/{path}", text)
     reported = run_command("report audit")
-    expect reported.exit_code == 2 and run_command("errors run.csv audit") == reported
+    expect reported.exit_code == 2 and run_command(command) == reported
   })
 }
 
 test "a sheet with two cause columns has no one cause to show" with scenarios {
   with_sheet("invoice,billed,correct,cause,Cause\nB011,25.07,20.07,tax,roaming\n", () => {
-    expect run_command("errors run.csv audit")
+    expect run_command(each("causes audit", "errors run.csv audit"))
       == refused("audit/sheet-1.csv: two columns have the same name, on line 1")
+  })
+}
+
+test "causes stops at the amounts while an invoice is unchecked" with scenarios {
+  with_sheet(one_unchecked, () => {
+    expect run_command("causes audit") == CommandResult {
+      exit_code: 4,
+      stdout: """
+        Sample:     10 of 81 invoices, from seed 3, in 1 round
+
+        Unchecked: B037
+        There are no estimates or upper bounds until every drawn invoice is checked.
+
+        Overcharges so far: 4 found, for 80.00
+          Cause     Found  Amount
+          discount      1   60.00
+          late fee      1   10.00
+          roaming       2   10.00
+          all           4   80.00
+
+        Undercharges so far: none found
+
+        """,
+    }
+  })
+}
+
+const split_causes = """
+  invoice,billed,correct,cause
+  B011,25.07,17.57,roaming=7.00; Tax = 0.5
+  B037,20.69,20.69,
+  B047,24.39,19.39,roaming
+  B055,25.35,25.35,
+  B064,27.68,27.68,
+  B073,160.00,160.00,
+  B074,165.00,146.00,tax=1.50;late fee=17.50
+  B078,185.00,185.00,
+  B080,195.00,195.00,
+  B081,5000.00,4940.00,discount=60
+
+  """
+
+test "a bad split is refused by causes, and not by report" with scenarios {
+  with_sheet(split_causes.replace("Tax = 0.5", "tax=0.40"), () => {
+    expect run_command("causes audit") == refused(
+      "audit/sheet-1.csv: line 2: invoice B011: the parts add up to 7.40, but the error is 7.50"
+    )
+    expect run_command("report audit") == CommandResult {
+      exit_code: 3,
+      stdout: """
+        Sample:     10 of 81 invoices, from seed 3, in 1 round
+        Very large: 846.95 or more
+        Allowance:  43.37 of error on any invoice, however small
+        Tolerance:  100.00 of overcharges, at 95% confidence
+
+        Band            From        To  Invoices     Total  Drawn
+        1              20.14     29.87        70  1,744.45      5
+        2             150.00    195.00        10  1,725.00      4
+        very large  5,000.00  5,000.00         1  5,000.00      1
+        all                                   81  8,469.45     10
+
+        Overcharges: 4 found, for 91.50
+          Whole run     Estimate  Lower     Upper
+          Difference      282.50  91.50    549.28
+          Ratio           281.38  91.50    549.39
+          Conservative            95.72  2,686.49
+          Error rate      39.51%  6.17%    92.60%
+
+        Undercharges: none found, which doesn't show that there are none
+          They could affect up to 64.20% of invoices, and come to as much as 2,239.82.
+
+        Overcharges less undercharges
+          Whole run   Estimate  Lower   Upper
+          Difference    282.50  15.72  549.28
+          Ratio         281.38  13.36  549.39
+
+        Bounds are two-sided, at 95% confidence. The difference and ratio bounds are too narrow
+        when errors are few, so the verdict uses the conservative ones. Those assume that no unseen
+        error is larger than the allowance, or its band's largest invoice or error if that's more.
+
+        Verdict: SAMPLE MORE
+        Overcharges are between 95.72 and 2,686.49, so they could be on either side of the tolerance of 100.00.
+        If the errors go on at this rate, extending the sample to 30 should decide it.
+
+        """,
+    }
+  })
+}
+
+test "causes has nothing to estimate if the whole run was drawn" with scenarios {
+  with_tool(() => {
+    write_file("run.csv", "invoice,amount\n007,2000\nB,5\nC,5\n")
+    _ = run_command("draw run.csv audit --size 3 --seed 1 --tolerance 0")
+    write_file(
+      "audit/sheet-1.csv",
+      "invoice,billed,correct,cause\n'007,2000,500,tax=1;roaming=1499\nB,5,3,\nC,5,5,;\n",
+    )
+    expect run_command("causes audit") == CommandResult {
+      stdout: """
+        Sample:     3 of 3 invoices, from seed 1, in 1 round
+
+        Overcharges: 2 found, for 1,502.00
+          Cause         Found    Amount
+          roaming           1  1,499.00
+          (none given)      1      2.00
+          tax               1      1.00
+          all               2  1,502.00
+
+        Undercharges: none found
+
+        """,
+    }
+  })
+}
+
+test "causes and errors exit with 4 while an invoice is unchecked, even if the run is rejected"
+    with scenarios {
+  with_sheet("invoice,billed,correct,cause\nB081,5000,0,tax\nB011,25.07,,tax=\n", () => {
+    expect run_command("report audit").exit_code == 1
+    expect run_command(each("causes audit", "errors run.csv audit")).exit_code == 4
   })
 }

@@ -2,6 +2,7 @@
 import printf
 import unicode
 import ./bounds { Range }
+import ./causes { Breakdown }
 import ./estimates { Estimate }
 import ./evaluation { Estimates, Evaluation, Found, Projection, Projections }
 import ./forecast
@@ -40,13 +41,18 @@ fn describe_plan(plan: Plan) -> Text {
   size = plan.drawn.size.with_commas()
   rows.push(["all", "", "", count, money.format(plan.bands.sum(band => band.total)), size])
   """
-    Sample:     {size} of {count} invoices, from seed {terms.seed}, in {plan.rounds.with_noun("round")}
+    {sample_line(plan)}
     Very large: {money.format(plan.very_large)} or more
     Allowance:  {money.format(plan.allowance)} of error on any invoice, however small
     Tolerance:  {money.format(terms.tolerance)} of overcharges, at {terms.confidence.text().without_trailing_zeros()}% confidence
 
     {numeric_table(rows)}
     """
+}
+
+fn sample_line(plan: Plan) -> Text {
+  size = "{plan.drawn.size.with_commas()} of {plan.invoice_count().with_commas()} invoices"
+  "Sample:     {size}, from seed {plan.terms.seed}, in {plan.rounds.with_noun("round")}"
 }
 
 pub fn describe_evaluation(plan: Plan, evaluation: Evaluation) -> Text {
@@ -64,14 +70,19 @@ fn found_line(title: Str, found: Found) -> Text {
   "{title}: {found.count.with_commas()} found, for {format_cents(found.cents)}"
 }
 
-fn unfinished(evaluation: Evaluation) -> Text {
-  unchecked = evaluation.unchecked
-  ids = unchecked.map(invoice => printf.replace_control_chars(invoice.id)).sorted()
+fn unchecked_lines(evaluation: Evaluation) -> Text {
+  ids = evaluation.unchecked.map(invoice => printf.replace_control_chars(invoice.id)).sorted()
   rest = if ids.size > 10 { " and {(ids.size - 10).with_commas()} more" } else { "" }
   """
     Unchecked: {ids.first_items(10).join(", ")}{rest}
     There are no estimates or upper bounds until every drawn invoice is checked.
 
+    """
+}
+
+fn unfinished(evaluation: Evaluation) -> Text {
+  """
+    {unchecked_lines(evaluation)}
     {found_line("Overcharges so far", evaluation.overcharges)}
     {found_line("Undercharges so far", evaluation.undercharges)}
 
@@ -178,6 +189,40 @@ fn describe_verdict(plan: Plan, evaluation: Evaluation) -> Text {
   }
 
   "Verdict: {evaluation.verdict.label}\n{reason}"
+}
+
+// What `causes` prints.
+pub fn describe_causes(
+  plan: Plan,
+  evaluation: Evaluation,
+  over: Breakdown,
+  under: Breakdown,
+) -> Text {
+  var sections: List<Text> = ["{sample_line(plan)}\n"]
+  if not evaluation.unchecked.is_empty() { sections.push(unchecked_lines(evaluation)) }
+  so_far = if evaluation.unchecked.is_empty() { "" } else { " so far" }
+  projections = if plan.drawn.size == plan.invoice_count() { none } else { evaluation.projections }
+  for (title, found, projection, breakdown) in [
+    ("Overcharges", evaluation.overcharges, projections?.overcharges, over),
+    ("Undercharges", evaluation.undercharges, projections?.undercharges, under),
+  ] {
+    sections.push(match projection {
+      some(unseen) if found.count == 0 => direction(title, found, unseen, plan.invoice_count())
+      else => "{found_line("{title}{so_far}", found)}\n{cause_table(breakdown)}"
+    })
+  }
+
+  sections.join("\n")
+}
+
+fn cause_table(breakdown: Breakdown) -> Text {
+  if breakdown.causes.is_empty() { return "" }
+  var rows: List<List<Text>> = [["  Cause", "Found", "Amount"]]
+  for cause in breakdown.causes + [breakdown.all] {
+    rows.push(["  {cause.name}", cause.found.with_commas(), format_cents(cause.cents)])
+  }
+
+  numeric_table(rows)
 }
 
 // Lines up a table whose first column holds labels, and whose others hold numbers.
