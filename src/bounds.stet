@@ -38,6 +38,11 @@ fn amounts(stratum: Stratum, direction: Measure, allowance: Allowance) -> Eviden
   claim if direction is :undercharge { result.errors.sum() == undercharges_in(stratum.checks) }
 
   errors = stratum.checks.map(check => Size(check.error(direction))).filter(cents => cents > 0)
+  of_errors(stratum, errors, allowance)
+}
+
+// The evidence if these were the only errors that were found in a band.
+pub fn of_errors(stratum: Stratum, take errors: List<Size>, allowance: Allowance) -> Evidence {
   cap = max(stratum.band.largest_error(allowance).units, errors.max() else 0)
   Evidence { count: stratum.band.count, drawn: stratum.drawn, errors, cap }
 }

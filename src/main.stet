@@ -127,8 +127,8 @@ fn print_causes(folder: Folder) -> u8 {
   audit = folder.read_plan()
   (corrections, cause_cells) = folder.read_corrections_and_causes(audit)
   findings = evaluation.evaluate(audit, corrections)
-  over = causes.break_down(findings, :overcharge, cause_cells)
-  under = causes.break_down(findings, :undercharge, cause_cells)
+  over = causes.break_down(audit, findings, :overcharge, cause_cells)
+  under = causes.break_down(audit, findings, :undercharge, cause_cells)
   io.write_stdout(report.describe_causes(audit, findings, over, under))
   if findings.unchecked.is_empty() { 0 } else { Verdict.finish_checking.exit_code }
 }

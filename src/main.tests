@@ -1022,3 +1022,49 @@ test "causes and errors exit with 4 while an invoice is unchecked, even if the r
     expect run_command(each("causes audit", "errors run.csv audit")).exit_code == 4
   })
 }
+
+test "causes projects each cause over the whole run" with scenarios {
+  with_sheet(named_causes, () => {
+    expect run_command("causes audit") == CommandResult {
+      stdout: """
+        Sample:     10 of 81 invoices, from seed 3, in 1 round
+
+        Overcharges: 5 found, for 80.52
+          Cause         Found  Amount  Invoices  Estimate  Lower     Upper
+          roaming           2   10.00        28    140.00  16.95  2,487.33
+          discount          1   60.00         1     60.00  60.00  2,299.82
+          tax               1   10.01         3     25.02  10.01  2,286.93
+          (none given)      1    0.51         3      1.28   0.51  2,242.22
+          all               5   80.52        34    226.30  86.97  2,587.81
+
+        Undercharges: 1 found, for 2.00
+          Cause           Found  Amount  Invoices  Estimate  Lower     Upper
+          unbilled calls      1    2.00        14     28.00   2.00  2,292.54
+          all                 1    2.00        14     28.00   2.00  2,292.54
+
+        """,
+    }
+  })
+}
+
+test "causes gives each part of a split to its own cause" with scenarios {
+  with_sheet(split_causes, () => {
+    expect run_command("causes audit") == CommandResult {
+      stdout: """
+        Sample:     10 of 81 invoices, from seed 3, in 1 round
+
+        Overcharges: 4 found, for 91.50
+          Cause     Found  Amount  Invoices  Estimate  Lower     Upper
+          roaming       2   12.00        28    168.00  17.66  2,540.04
+          discount      1   60.00         1     60.00  60.00  2,299.82
+          late fee      1   17.50         3     43.75  17.50  2,322.19
+          tax           2    2.00        17     10.75   2.00  2,259.20
+          all           4   91.50        32    282.50  95.72  2,686.49
+
+        Undercharges: none found, which doesn't show that there are none
+          They could affect up to 64.20% of invoices, and come to as much as 2,239.82.
+
+        """,
+    }
+  })
+}

@@ -2,7 +2,7 @@
 import printf
 import unicode
 import ./bounds { Range }
-import ./causes { Breakdown }
+import ./causes { Breakdown, Cause, Projected }
 import ./estimates { Estimate }
 import ./evaluation { Estimates, Evaluation, Found, Projection, Projections }
 import ./forecast
@@ -218,11 +218,20 @@ pub fn describe_causes(
 fn cause_table(breakdown: Breakdown) -> Text {
   if breakdown.causes.is_empty() { return "" }
   var rows: List<List<Text>> = [["  Cause", "Found", "Amount"]]
-  for cause in breakdown.causes + [breakdown.all] {
-    rows.push(["  {cause.name}", cause.found.with_commas(), format_cents(cause.cents)])
+  if breakdown.all.projected is not none {
+    rows[0].append(["Invoices", "Estimate", "Lower", "Upper"])
   }
 
+  for cause in breakdown.causes { rows.push(cause_row(cause)) }
+  rows.push(cause_row(breakdown.all))
   numeric_table(rows)
+}
+
+fn cause_row(cause: Cause) -> List<Text> {
+  found: List<Text> = ["  {cause.name}", cause.found.with_commas(), format_cents(cause.cents)]
+  some(Projected { invoices, estimate, cents }) = cause.projected else return found
+  amounts = [estimate, cents.low, cents.high][..].map(format_cents)
+  found + [invoices.text().with_commas()] + amounts
 }
 
 // Lines up a table whose first column holds labels, and whose others hold numbers.
