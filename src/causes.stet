@@ -7,7 +7,7 @@ import ./plan { Plan, Positive }
 import ./problem { problem }
 import ./sheet { CauseCells }
 import ./split { Part, split_error }
-import ./strata { Measure, Stratum }
+import ./strata { Check, Measure, Stratum, overcharges_in, undercharges_in }
 import ./weights { Weights, round_to_total }
 
 // `found` drawn invoices have this cause, for `cents` in total. `projected` is none while an
@@ -23,6 +23,8 @@ pub data Breakdown { causes: List<Cause>, all: Cause }
 // One invoice's error, or the part of it that has one cause. `band` is its stratum's position.
 data Finding { band: Size, cents: Positive }
 
+data Group { name: Text, findings: List<Finding> }
+
 pub fn break_down(
   plan: Plan,
   evaluation: Evaluation,
@@ -31,6 +33,15 @@ pub fn break_down(
 ) -> Breakdown {
   require direction is not :net
 
+  // No cent is lost, or counted under two causes.
+  claim if succeeds {
+    result.causes.sum(cause => cause.cents) == errors_in(evaluation.strata, direction)
+  }
+
+  claim if succeeds and not result.causes.is_empty() and result.all.projected is some(all) {
+    result.causes.sum(cause => cause.projected?.estimate else 0) == all.estimate
+  }
+
   strata = evaluation.strata
   (found, projection) = if direction is :overcharge {
     (evaluation.overcharges, evaluation.projections?.overcharges)
@@ -38,37 +49,48 @@ pub fn break_down(
     (evaluation.undercharges, evaluation.projections?.undercharges)
   }
 
-  // In order of name, which settles ties in both the rounding and the rows.
-  groups = group(strata, direction, cells).entry_list().sorted_by(entry => entry.key[..])
+  // The groups' order settles ties, in both the rounding and the rows.
+  groups = group(strata, direction, cells)
   var all = Cause { name: "all", found: found.count, cents: found.cents }
-  var causes = groups.map(entry => Cause {
-    name: entry.key,
-    found: entry.value.size,
-    cents: entry.value.sum(finding => i128(finding.cents)),
-  })
+  var causes = groups.map(tally)
+  prove causes.sum(cause => cause.cents) == errors_in(strata, direction)
 
   if projection is some(whole_run) and plan.drawn.size < plan.invoice_count() {
     estimate = bounds.whole(whole_run.estimates.difference.value)
     invoices = invoices_in(bounds.gather(strata, direction, plan.allowance), Weights(strata))
     all.projected = Projected { invoices, estimate, cents: whole_run.cents }
-    shares = project(groups.map(entry => entry.value), evaluation, plan.allowance, estimate)
-    for at, edit cause in causes { cause.projected = shares[at] }
+    shares = project(groups, evaluation, plan.allowance, estimate)
+    spec amounts = causes.map(cause => cause.cents)
+    causes = List.filled_by(causes.size, at => Cause { ..causes[at], projected: shares[at] })
+    prove causes.map(cause => cause.cents) == amounts
+    prove causes.map(cause => cause.projected?.estimate else 0)
+      == shares.map(share => share.estimate)
   }
 
   causes.sort_by(cause => -(cause.projected?.estimate else cause.cents))
   Breakdown { causes, all }
 }
 
+fn tally(cause: Group) -> Cause {
+  claim result.cents == total_of(cause.findings)
+
+  cents = cause.findings.sum(finding => i128(finding.cents))
+  Cause { name: cause.name, found: cause.findings.size, cents }
+}
+
 // Projects each cause's findings as if there were no others. The estimates add up to `total`.
 fn project(
-  causes: [List<Finding>],
+  causes: [Group],
   evaluation: Evaluation,
   allowance: Allowance,
   total: i128,
 ) -> List<Projected> {
+  claim result.size == causes.size
+  claim causes.is_empty() or result.sum(share => share.estimate) == total
+
   weights = Weights(evaluation.strata)
-  alone = causes.map(findings => {
-    evidence = evidence_of(findings, evaluation.strata, allowance)
+  alone = causes.map(cause => {
+    evidence = evidence_of(cause.findings, evaluation.strata, allowance)
     exact = weights.project(evidence.map(band => band.errors.sum(cents => i128(cents))))
     (invoices_in(evidence, weights), exact, bounds.range(evidence, evaluation.tail))
   })
@@ -89,21 +111,50 @@ fn invoices_in(evidence: [Evidence], weights: Weights) -> i128 {
   weights.project_to_nearest(evidence.map(band => i128(band.errors.size)))
 }
 
-fn group(strata: [Stratum], direction: Measure, cells: CauseCells) -> Map<Text, List<Finding>> {
+spec fn errors_in(strata: [Stratum], direction: Measure) -> Int {
+  strata.sum(stratum => errors_among(stratum.checks, direction))
+}
+
+spec fn errors_among(checks: [Check], direction: Measure) -> Int {
+  if direction is :overcharge { overcharges_in(checks) } else { undercharges_in(checks) }
+}
+
+spec fn total_of(findings: [Finding]) -> Int { findings.sum(finding => finding.cents) }
+
+// Returns each cause's findings, in order of name.
+fn group(strata: [Stratum], direction: Measure, cells: CauseCells) -> List<Group> {
+  require direction is not :net
+  claim if succeeds {
+    result.sum(cause => total_of(cause.findings)) == errors_in(strata, direction)
+  }
+
   var by_cause = Map<Text, List<Finding>>()
   for band, stratum in strata {
-    for check in stratum.checks {
+    invariant by_cause.values().sum(total_of) == errors_in(strata[..band], direction)
+
+    for at, check in stratum.checks {
+      invariant by_cause.values().sum(total_of)
+        == errors_in(strata[..band], direction) + errors_among(stratum.checks[..at], direction)
+
       error = Positive.of(check.error(direction)) else continue
-      for part in parts_of(check.invoice, error, cells) {
+      parts = parts_of(check.invoice, error, cells)
+      spec before = by_cause.values().sum(total_of)
+      for added, part in parts {
+        invariant by_cause.values().sum(total_of) == before + parts[..added].sum(done => done.cents)
+
         by_cause.get_or_insert(part.cause, []).push(Finding { band, cents: part.cents })
       }
     }
   }
 
-  by_cause
+  groups = by_cause.map((name, findings) => Group { name, findings })
+  prove groups.map(cause => cause.findings) == by_cause.values()
+  groups.sorted_by(cause => cause.name[..])
 }
 
 fn parts_of(invoice: Invoice, error: Positive, cells: CauseCells) -> List<Part> {
+  claim if succeeds { result.sum(part => part.cents) == error }
+
   cell = cells.get(invoice.id) else return split_error("", error)
   split_error(cell.text, error) catch e {
     fail problem("{cell.sheet_name}: line {cell.line}: invoice {invoice.id}: {e.message}")

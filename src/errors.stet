@@ -12,6 +12,22 @@ const headings: List<Text> = [
 
 // Returns the invoices that were found wrong, in order of id.
 pub fn found_wrong(drawn: [Invoice], corrections: Corrections) -> List<Check> {
+  claim every check in result {
+    drawn.has(check.invoice)
+      and corrections.get(check.invoice.id) == check.correct
+      and check.correct != check.invoice.amount
+  }
+
+  claim every invoice in drawn {
+    if corrections.get(invoice.id) is some(correct) and correct != invoice.amount {
+      result.has(Check { invoice, correct })
+    }
+  }
+
+  claim result.size == drawn.count(
+    invoice => corrections.get(invoice.id) is some(correct) and correct != invoice.amount
+  )
+
   checks = drawn.filter_map(invoice => Check { invoice, correct: try corrections.get(invoice.id) })
   checks
     .filter(check => check.correct != check.invoice.amount)
@@ -19,6 +35,15 @@ pub fn found_wrong(drawn: [Invoice], corrections: Corrections) -> List<Check> {
 }
 
 pub fn to_csv(wrong: [Check], causes: CauseCells, details: Details) -> Text {
+  // After the headings, each of these invoices gets one row, and there are no others.
+  claim csv.Writer.write_row.calls.size == 1 + wrong.size
+  claim every check in wrong {
+    any csv.Writer.write_row(_, cells) returned _ {
+      cells.size >= 3
+        and cells[..3] == [check.invoice.id, check.invoice.amount.text(), check.correct.text()]
+    }
+  }
+
   all_headings = headings + details.headings
 
   // The four amounts stay numbers, and the rest is marked as a sheet's ids are.

@@ -51,6 +51,8 @@ pub fn evaluate(plan: Plan, corrections: Corrections) -> Evaluation {
   // The totals found are those of the checked invoices, and neither is netted against the other.
   claim result.overcharges.cents == overcharged(plan.drawn, corrections)
   claim result.undercharges.cents == undercharged(plan.drawn, corrections)
+  claim result.overcharges.cents == result.strata.sum(stratum => overcharges_in(stratum.checks))
+  claim result.undercharges.cents == result.strata.sum(stratum => undercharges_in(stratum.checks))
 
   // Undercharges never hide overcharges.
   claim if overcharged(plan.drawn, corrections) > plan.terms.tolerance.units {

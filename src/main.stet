@@ -123,6 +123,10 @@ fn print_report(folder: Folder) -> u8 {
 
 fn print_causes(folder: Folder) -> u8 {
   claim never uses files except [files.read]
+  claim before report.describe_causes(_, reported, overcharges, undercharges) {
+    overcharges.causes.sum(cause => cause.cents) == reported.overcharges.cents
+      and undercharges.causes.sum(cause => cause.cents) == reported.undercharges.cents
+  }
 
   audit = folder.read_plan()
   (corrections, cause_cells) = folder.read_corrections_and_causes(audit)
@@ -135,6 +139,12 @@ fn print_causes(folder: Folder) -> u8 {
 
 fn print_errors(invoices: cli.File, folder: Folder) -> u8 {
   claim never uses files except [files.read]
+  claim before errors.to_csv(listed, _, _) {
+    last Folder.read_plan returned saved
+      and last Folder.read_corrections_and_causes returned entered
+      and billing.has_no_repeats(saved.drawn)
+      and listed == errors.found_wrong(saved.drawn, entered.0)
+  }
 
   text = io.read_text(invoices.path())
   audit = folder.read_plan()

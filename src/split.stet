@@ -7,6 +7,8 @@ pub data Part { cause: Text, cents: Positive }
 
 // Reads a cell such as `roaming` or `roaming=7.00; tax=0.50`, which has no spaces around it.
 pub fn split_error(cell: Str, cents: Positive) -> List<Part> {
+  claim if succeeds { result.sum(part => part.cents) == cents }
+
   if cell.is_empty() { return [Part { cause: "(none given)", cents }] }
   if not cell.has('=') and not cell.has(';') { return [Part { cause: cell.lower_ascii(), cents }] }
 

@@ -43,12 +43,17 @@ pub fn Weights.project_to_nearest(self, totals: [i128]) -> i128 {
 // Rounds each value down, and gives what's still needed to reach `total` one each to the largest
 // fractions. The earliest wins a tie.
 pub fn round_to_total(values: [Exact], total: i128) -> List<i128> {
+  claim result.size == values.size
+  claim values.is_empty() or result.sum() == total
+
   var rounded = values.map(value => value.floor)
   largest = rounded.find_max_by(value => value) else return []
   var needed = total - rounded.sum()
   var order = List.filled_by(values.size, at => at)
   order.sort_with((a, b) => values[a].remainder.compare(values[b].remainder) > 0)
   for at in order {
+    invariant rounded.size == values.size and rounded.sum() + needed == total
+
     if needed <= 0 { break }
     rounded[at] += 1
     needed -= 1
