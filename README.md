@@ -2,14 +2,15 @@
 
 Draws a stratified sample of phone bills and, once they're checked by hand, estimates the
 overcharges and undercharges across the whole billing run. It says whether to accept the run,
-reject it or sample more.
+reject it or sample more, what caused the errors and which invoices to put right.
 
 Build it with `stet release -o out/billing-audit`.
 
 ## An audit
 
-The run is a UTF-8 CSV file with the columns `invoice` and `amount`. Others are ignored. This
-example makes up a million invoices, and a script stands in for the people who check them.
+The run is a UTF-8 CSV file with the columns `invoice` and `amount`. Others are only copied into
+the list of errors. This example makes up a million invoices, and a script stands in for the people
+who check them.
 
     mkdir -p tmp && sh examples/make-run.sh > tmp/run.csv
     out/billing-audit draw tmp/run.csv tmp/audit --size 300 --seed 2027 --tolerance 1000000
@@ -17,7 +18,9 @@ example makes up a million invoices, and a script stands in for the people who c
 `draw` prints the bands and writes `plan.json` and `sheet-1.csv` in the audit's folder. In the
 sheet's `correct` column, enter what each invoice should have been, even if it was right. A blank
 means unchecked. In a spreadsheet, open the `invoice` column as text, or an id such as MAR12 may be
-turned into a date, and its row refused.
+turned into a date, and its row refused. The `cause` column is optional, and can be added to an
+older sheet. It names what caused an error, as in `roaming`, or splits the error's size among
+several causes, as in `roaming=4.50; tax=0.50`.
 
     sh examples/fill-sheet.sh tmp/audit/sheet-1.csv
     out/billing-audit report tmp/audit
@@ -40,6 +43,32 @@ the run is accepted.
     sh examples/fill-sheet.sh tmp/audit/sheet-2.csv
     out/billing-audit report tmp/audit
 
+`causes` says which fault to fix first. Part of what it prints:
+
+    out/billing-audit causes tmp/audit
+
+    Overcharges: 12 found, for 60.00
+      Cause     Found  Amount  Invoices    Estimate      Lower       Upper
+      late fee      8   40.00    16,761   83,803.24  27,441.22  804,633.97
+      roaming       4   18.00     9,425   42,410.35   8,269.83  742,332.61
+      tax           4    2.00     9,425    4,712.26     918.87  675,603.04
+      all          12   60.00    26,185  130,925.85  55,702.44  869,792.56
+
+Found and Amount are the sample's. The rest are for the whole run: how many invoices have the cause,
+its difference estimate, and the conservative bounds if it were the only one. They're left out while
+an invoice is unchecked, or if the whole run was drawn. An invoice has one error, so **faults that
+pull opposite ways on one invoice count only as their net.**
+
+`errors` lists the invoices that were found wrong, as CSV. If the run has other columns, such as the
+account to refund, they follow `cause`. The first rows:
+
+    out/billing-audit errors tmp/run.csv tmp/audit
+
+    invoice,billed,correct,overcharged,undercharged,cause
+    INV-0080323,93.69,88.69,5.00,0.00,late fee
+    "INV-0101283","42.48","37.48","5.00","0.00","roaming=4.50; tax=0.50"
+    INV-0161600,999.49,1001.49,0.00,2.00,unbilled calls
+
 | `draw`'s option | Meaning |
 |-|-|
 | `--size N` | How many invoices to draw, counting the very large ones |
@@ -60,11 +89,12 @@ its draw.
 | Sample more | The tolerance lies between them | 3 |
 | Finish checking | Some invoices are unchecked, and the others don't reject the run | 4 |
 
+Whatever the verdict, `causes` and `errors` exit with 0, or with 4 while an invoice is unchecked.
 Any command exits with 2 if it can't do its job.
 
 A file needn't end with a line break, so **one that's cut short can go unnoticed.** A run then
 passes for a smaller one, and a sheet's last amount is read with the digits that are left. Compare
-the run's count of invoices, which each command prints, with the billing system's.
+the run's count of invoices, which `draw` and `report` print, with the billing system's.
 
 ## The method
 
@@ -98,9 +128,9 @@ Proved, with where each proof stops:
   amount, allowance and bands. It only succeeds if the saved sample is one of this run, which it
   checks on every call.
 - **Writing the sheets.** The first sheet gets one row for each invoice in the sample, and each
-  later one gets one for each invoice that its round added, with the billed amount and a blank
-  `correct` cell. The plan is only saved once that sheet is there. Turning those rows into CSV is
-  only tested, and a sheet can be edited afterward.
+  later one gets one for each invoice that its round added, with the billed amount and nothing
+  entered. The plan is only saved once that sheet is there. Turning those rows into CSV is only
+  tested, and a sheet can be edited afterward.
 - **Reading a row.** A blank `correct` cell records no amount. A filled one records its amount for
   that row's invoice alone. A row is refused just if it's a repeat, isn't in the sample, has a
   different billed amount or has a cell that should be an amount and isn't. Finding the cells in the
@@ -119,8 +149,18 @@ Proved, with where each proof stops:
   checked invoices, and overcharges above the tolerance reject the run. The verdict, and the
   conservative bounds on the overcharges' amount and rate, are the same whatever was undercharged.
   That the overcharges' difference and ratio estimates are the same too is only tested.
+- **Causes.** For each kind of error, the causes' amounts add up exactly to what the report found.
+  Their estimates add up exactly to the `all` row's, since the largest takes any gap that rounding
+  leaves. That the `all` row has the report's figures, that each cent goes to the cause that its
+  cell names, and how the estimates are shared and rounded, are only tested.
+- **The list of errors.** It gets one row for each drawn invoice whose correct amount isn't the
+  billed one, with its id and those two amounts, and no other rows. Their other cells, their order
+  and turning them into CSV are only tested. Neither `errors` nor `causes` writes a file.
 
 Only tested:
+- That nothing in the `cause` column changes a sample or a report.
+- Which splits are refused, and each cause's counts, estimate, bounds and place in the table
+  (against a plain model, and the report with the other causes taken out).
 - That the bands and the allocation are the best ones (against brute force), and that every choice
   is equally likely.
 - The estimates and bounds, against worked examples and published tables.

@@ -35,9 +35,19 @@ expect_equal rows "$(cat audit/sheet-*.csv | grep -c INV-)" 600
 expect_equal invoices "$(grep -ho 'INV-[0-9]*' audit/sheet-*.csv | sort -u | wc -l)" 600
 expect_equal 'very large invoices' "$(grep -c '^INV-.[02468]00000,' audit/sheet-1.csv)" 5
 
+expect_exit 0 causes audit
+expect_text 'roaming       4   18.00     9,425   42,410.35   8,269.83  742,332.61'
+expect_exit 0 errors run.csv audit
+expect_equal 'wrong invoices' "$(grep -c INV- out)" 19
+
 # Checking the whole run gives the true totals.
 expect_exit 0 extend run.csv audit --size 1000000
 sh "$examples/fill-sheet.sh" audit/sheet-3.csv
 expect_exit 0 report audit
 expect_text 'Overcharges: 25,000 found, for 125,000.00'
 expect_text 'Undercharges: 9,653 found, for 19,306.00'
+expect_exit 0 causes audit
+expect_text 'roaming    8,334   37,503.00'
+expect_exit 0 errors run.csv audit
+expect_equal 'wrong invoices' "$(grep -c INV- out)" 34653
+expect_equal 'different ones' "$(grep -o 'INV-[0-9]*' out | sort -u | wc -l)" 34653
