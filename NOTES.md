@@ -1,7 +1,16 @@
 # Notes
 
 ## Open questions about the spec
-None.
+The ticket counts a lost invoice as 0.00, so that it counts against the run. That doesn't work for
+every bill. Entering 0 still gives the ticket's figures and verdict in each of these cases.
+- **What should a lost zero bill count as?** At 0.00 it would count as correct though nobody checked
+  it, against rule 4. For now it's lost and also unchecked, so the audit waits for it.
+- **May a run be accepted on the assumption that a lost bill below the allowance was 0.00?** A bill
+  of 1.00 may have been owed a credit of 40.00, so that would break rule 10. For now a run is only
+  accepted if it still would be with each such invoice overcharged by the allowance. The figures
+  are the ticket's.
+- **Should a lost credit be an undercharge?** At 0.00 it is one. For now it's among the
+  undercharges, under `(lost)`, and adds to the `Lost:` line's count but not to its amount.
 
 ## Rules that must always hold
 1. The bands' allocations add up to exactly the sample size that I asked for.
@@ -21,6 +30,8 @@ None.
     estimates add up exactly to the report's.
 12. The list of errors has each invoice that was found wrong once, and no other.
 13. Nothing in the `cause` column changes a sample or a report.
+14. A lost invoice is never on the list to refund.
+15. An audit with no lost invoices gives the same answers as before invoices could be lost.
 
 ## Other rules
 - An amount, in a file or an option, has a point and no separators, at most two decimal places and
@@ -48,11 +59,11 @@ None.
 - The `cause` column is optional. A row that has nothing but a cause is skipped, like a blank one.
   A sheet with two such columns is refused by `causes` and `errors` alone.
 - Causes lose the spaces around them, and are compared and shown with A to Z in lower case. The
-  cause of a correct or unchecked invoice is ignored, even if it's a bad split.
+  cause of a correct, unchecked or lost invoice is ignored, even if it's a bad split.
 - A split that repeats a name, or has an empty part as `tax=5.00;` does, is bad. `causes` refuses
   it, with its sheet, line and invoice.
-- No name is reserved. A cause that's entered as `(none given)` joins the blank ones, and one that's
-  called `all` gets its own row above the total.
+- No name is reserved. A cause that's entered as `(none given)` joins the blank ones, `(lost)` joins
+  the lost ones, and one that's called `all` gets its own row above the total.
 - A cause's count of invoices is rounded to the nearest, halves up. Its estimate is rounded down,
   and the cents still needed to reach the report's go one each to the largest fractions, by name on
   a tie. The report's estimate keeps about 15 digits, so in trillions that may not close the gap.
@@ -63,11 +74,12 @@ None.
   lose the spaces around them, and all but its four amounts are marked for a spreadsheet as ids are.
 - `causes` and `errors` write no file, and refuse any audit that `report` would. `errors` also
   refuses any run that `extend` would.
-- An invoice that can't be checked stays unchecked. Entering 0 counts it as wholly overcharged.
+- If lost bills below the allowance are all that keeps a run from being accepted, the report says
+  so, and suggests no size.
 - An audit or a sheet is never overwritten. An interrupted command may leave a sheet that the plan
   doesn't count yet. While it's untouched, the same command reuses it, even if it's from before
-  sheets had a `cause` column, and one that would draw differently is refused. Once it has amounts,
-  a report is refused until the plan counts it.
+  sheets had a `cause` column, and one that would draw differently is refused. Once it has amounts
+  or `lost`, a report is refused until the plan counts it.
 - A bound that the sample can't give is shown as n/a. If no error of a kind is found, only its upper
   bounds are shown. If the whole run is checked, only the totals found are.
 - A lower bound on overcharges or undercharges isn't shown below what was found, unless the
