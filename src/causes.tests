@@ -14,7 +14,8 @@ fn corrections_for(audit: Plan, faults: [Faults], only: [Int]) -> Corrections {
   var corrections: Corrections = Map()
   for at, invoice in audit.drawn {
     error = Money.units(only.sum(cause => Int(faults[at].cents[cause])))
-    corrections[invoice.id] = invoice.amount + if faults[at].is_over { -error } else { error }
+    corrections[invoice.id] =
+      :amount(invoice.amount + if faults[at].is_over { -error } else { error })
   }
 
   corrections
@@ -99,7 +100,7 @@ test "the estimates add up to the report's, even where that has lost its cents" 
   var corrections: Corrections = Map(), cells: CauseCells = Map()
   for at, invoice in audit.drawn {
     cents = if at == 0 { 1 } else { 999_999_999_999_999 - Int(errors[at]) }
-    corrections[invoice.id] = invoice.amount - Money.units(cents)
+    corrections[invoice.id] = :amount(invoice.amount - Money.units(cents))
     cells[invoice.id] = CauseCell { text: "fault {at}", sheet_name: "sheet", line: at }
   }
 

@@ -1,7 +1,7 @@
 // The list of invoices to put right.
 import csv
 import ./billing { Details, Invoice }
-import ./evaluation { Corrections }
+import ./evaluation { Corrections, Entry }
 import ./money { Money }
 import ./sheet { CauseCells }
 import ./strata { Check }
@@ -10,25 +10,29 @@ const headings: List<Text> = [
   "invoice", "billed", "correct", "overcharged", "undercharged", "cause",
 ]
 
-// Returns the invoices that were found wrong, in order of id.
+// Returns the invoices that were found wrong, in order of id. Nobody found a lost one wrong.
 pub fn found_wrong(drawn: [Invoice], corrections: Corrections) -> List<Check> {
   claim every check in result {
     drawn.has(check.invoice)
-      and corrections.get(check.invoice.id) == check.correct
+      and corrections.get(check.invoice.id) == :amount(check.correct)
       and check.correct != check.invoice.amount
   }
 
   claim every invoice in drawn {
-    if corrections.get(invoice.id) is some(correct) and correct != invoice.amount {
+    if corrections.get(invoice.id) is some(:amount(correct)) and correct != invoice.amount {
       result.has(Check { invoice, correct })
     }
   }
 
   claim result.size == drawn.count(
-    invoice => corrections.get(invoice.id) is some(correct) and correct != invoice.amount
+    invoice => corrections.get(invoice.id) is some(:amount(correct)) and correct != invoice.amount
   )
 
-  checks = drawn.filter_map(invoice => Check { invoice, correct: try corrections.get(invoice.id) })
+  checks = drawn.filter_map(invoice => match corrections.get(invoice.id) {
+    some(:amount(correct)) => some(Check { invoice, correct })
+    some(:lost) | none => none
+  })
+
   checks
     .filter(check => check.correct != check.invoice.amount)
     .sorted_by(check => check.invoice.id[..])
@@ -69,4 +73,10 @@ pub fn to_csv(wrong: [Check], causes: CauseCells, details: Details) -> Text {
   }
 
   "\u{feff}{writer.take_text()}"  // Excel needs this mark to read UTF-8.
+}
+
+test "an invoice that should have been 0.00 is wrong, but a lost one isn't" {
+  (free, lost) = (Invoice { id: "A", amount: 10 }, Invoice { id: "B", amount: each(10, 0, -10) })
+  corrections = Map.of_pairs([(free.id, Entry.amount(0)), (lost.id, Entry.lost)])
+  expect found_wrong([free, lost], corrections) == [Check { invoice: free, correct: 0 }]
 }

@@ -11,8 +11,28 @@ import ./plan { Plan }
 import ./strata { Check, Measure, Stratum, overcharges_in, undercharges_in }
 import ./verdict { Verdict }
 
-// The correct amount of each invoice that has been checked, by its id.
-pub type Corrections = Map<Text, Amount>
+// An invoice's correct amount, or that the records to work it out from are gone.
+pub type Entry = amount(Amount) | lost
+
+// What has been entered for each invoice, by its id.
+pub type Corrections = Map<Text, Entry>
+
+// The amount that the figures take to be correct, or none if the invoice is unchecked.
+pub fn counted_amount(invoice: Invoice, corrections: Corrections) -> Amount? {
+  match try corrections.get(invoice.id) {
+    :amount(correct) => correct
+    // At 0.00, a zero bill would count as correct, though nobody has checked it.
+    :lost => if invoice.amount == 0 { none } else { 0 }
+  }
+}
+
+pub fn unchecked_among(drawn: [Invoice], corrections: Corrections) -> List<Invoice> {
+  drawn.filter(invoice => counted_amount(invoice, corrections) is none)
+}
+
+pub fn lost_among(drawn: [Invoice], corrections: Corrections) -> List<Invoice> {
+  drawn.filter(invoice => corrections.get(invoice.id) is some(:lost))
+}
 
 // What can be said of overcharges, or of undercharges, however few invoices have been checked.
 pub data Found { count: Int, cents: i128, run_at_least: i128 }
@@ -28,6 +48,7 @@ pub data Evaluation {
   strata: List<Stratum>,
   tail: Tail,
   unchecked: List<Invoice>,
+  lost: List<Invoice>,
   overcharges: Found,
   undercharges: Found,
   projections: Projections?,
@@ -36,7 +57,8 @@ pub data Evaluation {
 
 pub fn evaluate(plan: Plan, corrections: Corrections) -> Evaluation {
   // An unchecked invoice never counts as correct.
-  claim (result.projections is not none) == plan.drawn.all(invoice => corrections.has(invoice.id))
+  claim (result.projections is not none)
+    == plan.drawn.all(invoice => counted_amount(invoice, corrections) is not none)
   claim match result.projections {
     some(projections) => {
       (result.verdict is :accept)
@@ -76,7 +98,8 @@ pub fn evaluate(plan: Plan, corrections: Corrections) -> Evaluation {
 
   strata = stratify(plan, corrections)
   tail = verdict.risk_for_round(plan.terms.confidence, plan.rounds)
-  unchecked = plan.drawn.filter(invoice => not corrections.has(invoice.id))
+  unchecked = unchecked_among(plan.drawn, corrections)
+  lost = lost_among(plan.drawn, corrections)
   over = bounds.gather(strata, :overcharge, plan.allowance)
   under = bounds.gather(strata, :undercharge, plan.allowance)
   over_cents = bounds.range(over, tail)
@@ -95,6 +118,7 @@ pub fn evaluate(plan: Plan, corrections: Corrections) -> Evaluation {
     strata,
     tail,
     unchecked,
+    lost,
     overcharges: found(over, over_cents),
     undercharges: found(under, under_cents),
     projections,
@@ -104,14 +128,14 @@ pub fn evaluate(plan: Plan, corrections: Corrections) -> Evaluation {
 
 // The cents by which the checked invoices among these were overcharged.
 spec fn overcharged(invoices: [Invoice], corrections: Corrections) -> Int {
-  invoices.sum(invoice => match corrections.get(invoice.id) {
+  invoices.sum(invoice => match counted_amount(invoice, corrections) {
     some(correct) if correct < invoice.amount => invoice.amount.units - correct.units
     else => 0
   })
 }
 
 spec fn undercharged(invoices: [Invoice], corrections: Corrections) -> Int {
-  invoices.sum(invoice => match corrections.get(invoice.id) {
+  invoices.sum(invoice => match counted_amount(invoice, corrections) {
     some(correct) if correct > invoice.amount => correct.units - invoice.amount.units
     else => 0
   })
@@ -121,9 +145,9 @@ spec fn undercharged(invoices: [Invoice], corrections: Corrections) -> Int {
 spec fn checks_in(plan: Plan, home: Int, invoices: [Invoice], corrections: Corrections) -> [Check] {
   invoice = invoices.last() else return []
   earlier = checks_in(plan, home, invoices[..invoices.size - 1], corrections)
-  correct = corrections.get(invoice.id) else return earlier
+  correct = counted_amount(invoice, corrections) else return earlier
   if bands.position(plan.bands, invoice) != home { return earlier }
-  earlier + [Check { invoice, correct }]
+  earlier + [Check { invoice, correct, is_lost: corrections.get(invoice.id) is some(:lost) }]
 }
 
 fn stratify(plan: Plan, corrections: Corrections) -> List<Stratum> {
@@ -155,8 +179,9 @@ fn stratify(plan: Plan, corrections: Corrections) -> List<Stratum> {
 
     home = bands.position(plan.bands, invoice) else panic("a drawn invoice is in a band")
     drawn[home] += 1
-    if corrections.get(invoice.id) is some(correct) {
-      checks[home].push(Check { invoice, correct })
+    if counted_amount(invoice, corrections) is some(correct) {
+      is_lost = corrections.get(invoice.id) is some(:lost)
+      checks[home].push(Check { invoice, correct, is_lost })
     }
   }
 

@@ -4,7 +4,7 @@ import ./plan { Request, Terms }
 import ./samples { phone_bills, run_of, terms }
 
 fn checked(audit: Plan, correct: fn(Invoice) -> Amount) -> Corrections {
-  Map.of(audit.drawn, invoice => (invoice.id, correct(invoice)))
+  Map.of(audit.drawn, invoice => (invoice.id, Entry.amount(correct(invoice))))
 }
 
 fn audit_with_tolerance(tolerance: Money, allowance: Allowance? = none) -> Plan {
@@ -49,8 +49,8 @@ test "all that's said of overcharges is the same whatever was undercharged" (err
   audit = plan.draw(phone_bills(200), terms, Request { size: 16, very_large: 1000, band_limit: 3 })
   var with_under: Corrections = Map(), without: Corrections = Map()
   for at, invoice in audit.drawn {
-    with_under[invoice.id] = invoice.amount - Money.units(errors[at])
-    without[invoice.id] = invoice.amount - Money.units(max(errors[at], 0))
+    with_under[invoice.id] = :amount(invoice.amount - Money.units(errors[at]))
+    without[invoice.id] = :amount(invoice.amount - Money.units(max(errors[at], 0)))
   }
 
   (one, other) = (evaluate(audit, with_under), evaluate(audit, without))
@@ -282,4 +282,27 @@ fn sign_of_error(invoice: Invoice, small: Amount, spacing: Int) -> Int {
     1 => -1
     else => 0
   }
+}
+
+test "a lost bill or credit gives the figures that 0.00 would" (errors: [i16?; 8]) {
+  run = run_of(List.filled_by(20, at => Amount(30 * at - 205)))
+  audit = plan.draw(run, terms, Request { size: 8, very_large: 350, band_limit: 2 })
+  var with_lost: Corrections = Map(), with_zeros: Corrections = Map()
+  for at, invoice in audit.drawn {
+    entry = errors[at].map(cents => Entry.amount(invoice.amount - Money.units(cents)))
+    with_lost[invoice.id] = entry else :lost
+    with_zeros[invoice.id] = entry else :amount(0)
+  }
+
+  (one, other) = (evaluate(audit, with_lost), evaluate(audit, with_zeros))
+  expect one.unchecked.is_empty() and one.lost.size == errors[..].count(error => error is none)
+  expect one.overcharges == other.overcharges and one.undercharges == other.undercharges
+  expect one.projections == other.projections
+}
+
+test "a lost zero bill stays unchecked, and doesn't count as correct" {
+  audit = plan.draw(run_of([0, 10]), terms, Request { size: 2 })
+  result = evaluate(audit, Map.of(audit.drawn, invoice => (invoice.id, Entry.lost)))
+  expect result.verdict == :finish_checking and result.projections is none
+  expect result.unchecked == [Invoice { id: "N00000", amount: 0 }] and result.lost.size == 2
 }

@@ -1,7 +1,7 @@
 // Works out how large a sample is likely to be needed for a verdict.
 import ./allocation
 import ./bounds
-import ./evaluation { Evaluation }
+import ./evaluation { Entry, Evaluation }
 import ./plan { Plan }
 import ./sampling
 import ./verdict
@@ -18,7 +18,7 @@ pub fn size_to_decide(plan: Plan, findings: Evaluation) -> Int {
 // If even a sample with no errors would be too small for the run to be accepted, returns about how
 // large it should have been.
 pub fn size_to_accept(plan: Plan) -> Int? {
-  no_errors = Map.of(plan.drawn, invoice => (invoice.id, invoice.amount))
+  no_errors = Map.of(plan.drawn, invoice => (invoice.id, Entry.amount(invoice.amount)))
   findings = evaluation.evaluate(plan, no_errors)
   if findings.verdict is :accept { return none }
   search(plan, findings, plan.rounds)

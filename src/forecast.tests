@@ -9,7 +9,7 @@ fn audit(tolerance: Money, size: Int = 100) -> Plan {
 // The findings when every invoice is overcharged by this many hundredths.
 fn findings(plan: Plan, percent: Int) -> Evaluation {
   corrections = Map.of(plan.drawn, invoice => {
-    (invoice.id, Amount(invoice.amount - (invoice.magnitude() * percent).div(100, :down)))
+    (invoice.id, Entry.amount(invoice.amount - (invoice.magnitude() * percent).div(100, :down)))
   })
 
   evaluation.evaluate(plan, corrections)

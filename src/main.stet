@@ -107,11 +107,11 @@ fn print_round(folder: Folder, audit: Plan) {
 }
 
 fn print_report(folder: Folder) -> u8 {
-  // A script can take 0 to mean that the run was accepted, with an amount for every drawn invoice.
+  // A script can take 0 to mean that the run was accepted, with no drawn invoice unchecked.
   claim if succeeds and result == 0 {
     last Folder.read_plan returned saved
       and last Folder.read_corrections returned entered
-      and saved.drawn.all(invoice => entered.has(invoice.id))
+      and saved.drawn.all(invoice => evaluation.counted_amount(invoice, entered) is not none)
       and evaluation.evaluate(saved, entered).verdict is :accept
   }
 
@@ -154,7 +154,7 @@ fn print_errors(invoices: cli.File, folder: Folder) -> u8 {
   details = billing.read_details(text, Set.of(wrong.map(check => check.invoice.id)))
   io.write_stdout(errors.to_csv(wrong, cause_cells, details))
 
-  unchecked = audit.drawn.count(invoice => not corrections.has(invoice.id))
+  unchecked = evaluation.unchecked_among(audit.drawn, corrections).size
   if unchecked == 0 { return 0 }
   io.print_error("billing-audit: {unchecked.with_noun("invoice")} unchecked, so more may be wrong")
   Verdict.finish_checking.exit_code

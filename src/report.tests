@@ -1,4 +1,4 @@
-import ./evaluation { Corrections }
+import ./evaluation { Corrections, Entry }
 import ./plan { Request }
 import ./samples { run_of, terms }
 
@@ -6,12 +6,13 @@ import ./samples { run_of, terms }
 test "a rate that could be a single invoice isn't shown as zero" {
   run = run_of(List.filled(25_000, 10))
   audit = plan.draw(run, terms, Request { size: 24_999 })
-  var corrections: Corrections = Map.of(audit.drawn, invoice => (invoice.id, invoice.amount))
+  var corrections: Corrections =
+    Map.of(audit.drawn, invoice => (invoice.id, Entry.amount(invoice.amount)))
   clean = describe_evaluation(audit, evaluation.evaluate(audit, corrections))
   expect clean.count("They could affect up to 0.01% of invoices, and come to as much as 10.00.")
     == 2
 
-  corrections[audit.drawn[0].id] = 9
+  corrections[audit.drawn[0].id] = :amount(9)
   one_error = describe_evaluation(audit, evaluation.evaluate(audit, corrections))
   rates = one_error.lines().first_where(line => line.contains("Error rate")) else ""
   expect rates.words().list() == ["Error", "rate", "0.01%", "0.00%", "0.01%"]

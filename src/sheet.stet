@@ -93,7 +93,9 @@ fn Returns.add_row(edit self, row: Row) {
 
   // A filled cell records its amount for the row's invoice, which had none. No other is touched.
   claim if succeeds and row.cells[2] != "" {
-    entered is not none and @corrections.get(named) == entered and not (old @corrections).has(named)
+    entered is some(correct)
+      and @corrections.get(named) == :amount(correct)
+      and not (old @corrections).has(named)
   }
 
   claim every id: Text {
@@ -126,5 +128,5 @@ fn Returns.add_row(edit self, row: Row) {
   }
 
   @listed.add(id)
-  if not row.cells[2].is_empty() { @corrections[id] = row.amount(2) }
+  if not row.cells[2].is_empty() { @corrections[id] = :amount(row.amount(2)) }
 }

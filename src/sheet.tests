@@ -13,7 +13,7 @@ fn returns() -> Returns {
 test "a blank or a missing row is unchecked, and a zero isn't" {
   var back = returns()
   back.add_sheet("note,correct,billed,invoice\nfine,10,10.0,A\nlost?, ,10,B\n,0,10,C\n")
-  expect back.corrections.keys() == ["A", "C"] and back.corrections.get("C") == 0
+  expect back.corrections.keys() == ["A", "C"] and back.corrections.get("C") == :amount(0)
 }
 
 fn refusal(sheets: [Str]) -> Text {
@@ -57,7 +57,7 @@ test "each invoice gets the amount on its own row, however the sheets are arrang
 
   var expected: Corrections = Map()
   for at, cell in cells {
-    if cell is :filled(amount) { expected["N{at}"] = amount }
+    if cell is :filled(amount) { expected["N{at}"] = :amount(amount) }
   }
 
   expect back.corrections == expected

@@ -3,8 +3,8 @@ import ./bands { Band }
 import ./billing { Invoice }
 import ./money { Amount }
 
-// An invoice that someone has checked, and the amount that it should have had.
-pub data Check { invoice: Invoice, correct: Amount }
+// An invoice and the amount that it should have had, which is only assumed if it's lost.
+pub data Check { invoice: Invoice, correct: Amount, is_lost: Bool = false }
 
 // In `net`, an undercharge counts against the overcharges. In the others, it can't.
 pub type Measure = overcharge | undercharge | net

@@ -22,8 +22,8 @@ pub proof fn undercharges_are_ignored(plan: Plan, one: Corrections, other: Corre
     same_evidence(a, b, plan.allowance)
   }
 
-  prove plan.drawn.all(invoice => one.has(invoice.id))
-    == plan.drawn.all(invoice => other.has(invoice.id))
+  prove plan.drawn.all(invoice => counted_amount(invoice, one) is not none)
+    == plan.drawn.all(invoice => counted_amount(invoice, other) is not none)
 }
 
 spec fn differ_only_in_undercharges(
@@ -33,8 +33,9 @@ spec fn differ_only_in_undercharges(
 ) -> Bool {
   every invoice in invoices {
     match (one.get(invoice.id), other.get(invoice.id)) {
-      (some(a), some(b)) => a == b or (a >= invoice.amount and b >= invoice.amount)
-      (none, none) => true
+      (some(:amount(a)), some(:amount(b))) =>
+        a == b or (a >= invoice.amount and b >= invoice.amount)
+      (some(:lost), some(:lost)) | (none, none) => true
       else => false
     }
   }

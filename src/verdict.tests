@@ -36,9 +36,9 @@ fn accepts(
     drawn: List.filled_by(size, at => Invoice { id: "{at}", amount }),
   }
 
-  var corrections = Map<Text, Amount>()
+  var corrections = Map<Text, evaluation.Entry>()
   for at, invoice in audit.drawn {
-    corrections[invoice.id] = if at < errors { amount - 1 } else { amount }
+    corrections[invoice.id] = :amount(if at < errors { amount - 1 } else { amount })
   }
 
   evaluation.evaluate(audit, corrections).verdict is :accept
