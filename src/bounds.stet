@@ -41,6 +41,14 @@ fn amounts(stratum: Stratum, direction: Measure, allowance: Allowance) -> Eviden
   of_errors(stratum, errors, allowance)
 }
 
+// The evidence on overcharges, if each lost invoice was overcharged by at least the allowance.
+pub fn gather_worst_case(strata: [Stratum], allowance: Allowance) -> List<Evidence> {
+  strata.map(stratum => {
+    errors = stratum.checks.map(check => check.worst_overcharge(allowance))
+    of_errors(stratum, errors.filter(cents => cents > 0), allowance)
+  })
+}
+
 // The evidence if these were the only errors that were found in a band.
 pub fn of_errors(stratum: Stratum, take errors: List<Size>, allowance: Allowance) -> Evidence {
   cap = max(stratum.band.largest_error(allowance).units, errors.max() else 0)

@@ -44,6 +44,8 @@ pub data Projection { estimates: Estimates, cents: Range, likely_invoices: F64, 
 
 pub data Projections { overcharges: Projection, undercharges: Projection, net: Estimates }
 
+// `worst_case` is the upper bound on overcharges, in cents, if each lost invoice was overcharged by
+// at least the allowance.
 pub data Evaluation {
   strata: List<Stratum>,
   tail: Tail,
@@ -52,6 +54,7 @@ pub data Evaluation {
   overcharges: Found,
   undercharges: Found,
   projections: Projections?,
+  worst_case: i128,
   verdict: Verdict,
 }
 
@@ -61,8 +64,10 @@ pub fn evaluate(plan: Plan, corrections: Corrections) -> Evaluation {
     == plan.drawn.all(invoice => counted_amount(invoice, corrections) is not none)
   claim match result.projections {
     some(projections) => {
-      (result.verdict is :accept)
-        == (projections.overcharges.cents.high <= plan.terms.tolerance.units)
+      (result.verdict is :accept) == (result.worst_case <= plan.terms.tolerance.units)
+        and result.worst_case >= projections.overcharges.cents.high
+        and (result.worst_case == projections.overcharges.cents.high
+          or lost_among(plan.drawn, corrections).any(invoice => invoice.amount < plan.allowance))
     }
     none => result.verdict is :finish_checking | :reject
   }
@@ -114,6 +119,17 @@ pub fn evaluate(plan: Plan, corrections: Corrections) -> Evaluation {
     none
   }
 
+  worst_case = if lost.any(invoice => invoice.amount < plan.allowance) {
+    max(over_cents.high, bounds.range(bounds.gather_worst_case(strata, plan.allowance), tail).high)
+  } else {
+    over_cents.high
+  }
+
+  possible = Range { low: over_cents.low, high: worst_case }
+  decision = verdict.decide(possible, plan.terms.tolerance, unchecked.is_empty())
+
+  // Once the whole run is drawn, only the lost records can settle it.
+  needs_records = decision is :sample_more and plan.drawn.size == plan.invoice_count()
   Evaluation {
     strata,
     tail,
@@ -122,7 +138,8 @@ pub fn evaluate(plan: Plan, corrections: Corrections) -> Evaluation {
     overcharges: found(over, over_cents),
     undercharges: found(under, under_cents),
     projections,
-    verdict: verdict.decide(over_cents, plan.terms.tolerance, unchecked.is_empty()),
+    worst_case,
+    verdict: if needs_records { :finish_checking } else { decision },
   }
 }
 

@@ -306,3 +306,40 @@ test "a lost zero bill stays unchecked, and doesn't count as correct" {
   expect result.verdict == :finish_checking and result.projections is none
   expect result.unchecked == [Invoice { id: "N00000", amount: 0 }] and result.lost.size == 2
 }
+
+// Each invoice is overcharged by up to the allowance of 2.55, and the tolerance is a cent too low
+// for those findings.
+test "losing records never gets a run accepted that they'd have kept from it" (
+  bills: [(i8, u8, Bool); 12],
+  is_whole_run: Bool,
+) {
+  run = run_of(bills[..].map(bill => Amount(Money.units(3 * Int(bill.0)))))
+  request = Request { size: if is_whole_run { 12 } else { 8 }, very_large: 10, allowance: 2.55 }
+  var audit = plan.draw(run, terms, request)
+  var corrections =
+    checked(audit, invoice => invoice.amount - Money.units(bills[number(invoice)].1))
+  found = evaluate(audit, corrections).projections else panic("all were checked")
+  if found.overcharges.cents.high == 0 { return }
+  audit.terms.tolerance = Money.units(Int(found.overcharges.cents.high) - 1)
+  for invoice in audit.drawn {
+    if bills[number(invoice)].2 { corrections[invoice.id] = :lost }
+  }
+
+  expect evaluate(audit, corrections).verdict is not :accept
+}
+
+test "a lost bill needs room in the tolerance for itself or the allowance, whichever is more" {
+  (billed, tolerance, expected): (Amount, Money, Verdict) = each(
+    (1, 0.99, :reject),
+    (1, 39.99, :finish_checking),
+    (1, 40, :accept),
+    (-90, 39.99, :finish_checking),
+    (-90, 40, :accept),
+    (90, 89.99, :reject),
+    (90, 90, :accept),
+  )
+  request = Request { size: 1, allowance: 40 }
+  audit = plan.draw(run_of([billed]), Terms { ..terms, tolerance }, request)
+  expect evaluate(audit, Map.of(audit.drawn, invoice => (invoice.id, Entry.lost))).verdict
+    == expected
+}

@@ -1,5 +1,5 @@
 // What the checking found in each band.
-import ./bands { Band }
+import ./bands { Allowance, Band }
 import ./billing { Invoice }
 import ./money { Amount }
 
@@ -17,6 +17,11 @@ pub fn Check.error(self, measure: Measure) -> Int {
     :undercharge => max(-excess, 0)
     :net => excess
   }
+}
+
+// A lost invoice may have been overcharged by the whole allowance, even if its bill was less.
+pub fn Check.worst_overcharge(self, allowance: Allowance) -> Size {
+  max(@error(:overcharge), if @is_lost { allowance.units } else { 0 })
 }
 
 pub spec fn overcharges_in(checks: [Check]) -> Int {
