@@ -154,6 +154,11 @@ fn print_errors(invoices: cli.File, folder: Folder) -> u8 {
   details = billing.read_details(text, Set.of(wrong.map(check => check.invoice.id)))
   io.write_stdout(errors.to_csv(wrong, cause_cells, details))
 
+  lost = evaluation.lost_among(audit.drawn, corrections).size
+  if lost > 0 {
+    io.print_error("billing-audit: {lost.with_noun("invoice")} lost, and not listed")
+  }
+
   unchecked = evaluation.unchecked_among(audit.drawn, corrections).size
   if unchecked == 0 { return 0 }
   io.print_error("billing-audit: {unchecked.with_noun("invoice")} unchecked, so more may be wrong")

@@ -1068,3 +1068,237 @@ test "causes gives each part of a split to its own cause" with scenarios {
     }
   })
 }
+
+const lost_head = """
+  Sample:     21 of 37 invoices, from seed 4, in 1 round
+  Very large: 197.86 or more
+  Allowance:  48.75 of error on any invoice, however small
+  Tolerance:  1,000.00 of overcharges, at 95% confidence
+
+  Band            From        To  Invoices     Total  Drawn
+  1              20.50     32.00        24    630.00     10
+  2              80.00    107.50        12  1,125.00     10
+  very large  2,400.00  2,400.00         1  2,400.00      1
+  all                                   37  4,155.00     21
+
+  """
+
+const one_lost = """
+  invoice,billed,correct,cause
+  B02,21.00,21.00,
+  B04,22.00,22.00,
+  B06,23.00,18.00,late fee
+  B09,24.50,24.50,
+  B10,25.00,25.00,
+  B11,25.50,25.50,
+  B17,28.50,28.50,
+  B18,29.00,29.00,
+  B19,29.50,29.50,
+  B23,31.50,31.50,
+  B26,82.50,82.50,
+  B27,85.00,87.00,unbilled calls
+  B28,87.50,87.50,
+  B30,92.50,92.50,
+  B31,95.00,lost,roaming=1.00; tax=
+  B32,97.50,97.50,
+  B33,100.00,100.00,
+  B34,102.50,102.50,
+  B35,105.00,105.00,
+  B36,107.50,107.50,
+  B37,2400.00,2400.00,
+
+  """
+
+// Draws 21 from 24 bills of 20.50 to 32.00, 12 of 80.00 to 107.50 and one of 2,400.00, and fills in
+// their sheet.
+fn with_lost_sheet(sheet_text: Str, scene: fn()) {
+  var text = "invoice,account,amount\n"
+  for at in 1..=36 {
+    cents = if at <= 24 { 2000 + 50 * at } else { 8000 + 250 * (at - 25) }
+    text.add("B{at.zero_pad(2)},AC{100 + at},{money.Money.units(cents)}\n")
+  }
+
+  with_tool(() => {
+    write_file("run.csv", "{text}B37,AC137,2400.00\n")
+    expect run_command("draw run.csv audit --size 21 --seed 4 --tolerance 1000") == CommandResult {
+      stdout: "{lost_head}\nEnter each invoice's correct amount in audit/sheet-1.csv, even if it was billed correctly.\n",
+    }
+
+    write_file("audit/sheet-1.csv", sheet_text)
+    scene()
+  })
+}
+
+test "report counts a lost invoice as wholly overcharged, and says so" with scenarios {
+  with_lost_sheet(one_lost, () => {
+    expect run_command("report audit") == CommandResult {
+      stdout: """
+        {lost_head}
+        Lost: 1 invoice, counted as overcharged by 95.00
+
+        Overcharges: 2 found, for 100.00
+          Whole run     Estimate   Lower   Upper
+          Difference      126.00  100.00  225.66
+          Ratio           125.02  100.00  224.95
+          Conservative            100.00  710.34
+          Error rate      10.82%   5.40%  43.25%
+
+        Undercharges: 1 found, for 2.00
+          Whole run     Estimate  Lower   Upper
+          Difference        2.40   2.00    4.46
+          Ratio             2.38   2.00    4.46
+          Conservative             2.00  480.39
+          Error rate       2.71%  2.70%  32.44%
+
+        Overcharges less undercharges
+          Whole run   Estimate  Lower   Upper
+          Difference    123.60  23.70  223.50
+          Ratio         122.64  22.48  222.79
+
+        Bounds are two-sided, at 95% confidence. The difference and ratio bounds are too narrow
+        when errors are few, so the verdict uses the conservative ones. Those assume that no unseen
+        error is larger than the allowance, or its band's largest invoice or error if that's more.
+
+        Verdict: ACCEPT
+        Overcharges are at most 710.34, which is within the tolerance of 1,000.00.
+
+        """,
+    }
+  })
+}
+
+test "lost invoices can get a run rejected" with scenarios {
+  with_lost_sheet(one_lost.replace("2400.00,2400.00", "2400.00, LOST "), () => {
+    expect run_command("report audit") == CommandResult {
+      exit_code: 1,
+      stdout: """
+        {lost_head}
+        Lost: 2 invoices, counted as overcharged by 2,495.00
+
+        Overcharges: 3 found, for 2,500.00
+          Whole run     Estimate     Lower     Upper
+          Difference    2,526.00  2,500.00  2,625.66
+          Ratio         2,525.02  2,500.00  2,624.95
+          Conservative            2,500.00  3,110.34
+          Error rate      13.52%     8.10%    45.95%
+
+        Undercharges: 1 found, for 2.00
+          Whole run     Estimate  Lower   Upper
+          Difference        2.40   2.00    4.46
+          Ratio             2.38   2.00    4.46
+          Conservative             2.00  480.39
+          Error rate       2.71%  2.70%  32.44%
+
+        Overcharges less undercharges
+          Whole run   Estimate     Lower     Upper
+          Difference  2,523.60  2,423.70  2,623.50
+          Ratio       2,522.64  2,422.48  2,622.79
+
+        Bounds are two-sided, at 95% confidence. The difference and ratio bounds are too narrow
+        when errors are few, so the verdict uses the conservative ones. Those assume that no unseen
+        error is larger than the allowance, or its band's largest invoice or error if that's more.
+
+        Verdict: REJECT
+        Overcharges are at least 2,500.00, which is above the tolerance of 1,000.00.
+
+        """,
+    }
+  })
+}
+
+test "report waits for a blank invoice, and not for a lost one" with scenarios {
+  with_lost_sheet(
+    one_lost.replace("21.00,21.00", "21.00,").replace("lost,roaming=1.00; tax=", "Lost,"),
+    () => {
+      expect run_command("report audit") == CommandResult {
+        exit_code: 4,
+        stdout: """
+          {lost_head}
+          Lost: 1 invoice, counted as overcharged by 95.00
+
+          Unchecked: B02
+          There are no estimates or upper bounds until every drawn invoice is checked.
+
+          Overcharges so far: 2 found, for 100.00
+          Undercharges so far: 1 found, for 2.00
+
+          Verdict: FINISH CHECKING
+          No correct amount has been entered for 1 invoice.
+
+          """,
+      }
+    },
+  )
+}
+
+test "an invoice whose records turn up is like any other" with scenarios {
+  with_lost_sheet(one_lost.replace("lost,roaming=1.00; tax=", "92.00,roaming"), () => {
+    expect run_command("report audit") == CommandResult {
+      stdout: """
+        {lost_head}
+        Overcharges: 2 found, for 8.00
+          Whole run     Estimate  Lower   Upper
+          Difference       15.60   8.00   35.10
+          Ratio            15.48   8.00   35.10
+          Conservative             8.00  504.41
+          Error rate      10.82%  5.40%  43.25%
+
+        Undercharges: 1 found, for 2.00
+          Whole run     Estimate  Lower   Upper
+          Difference        2.40   2.00    4.46
+          Ratio             2.38   2.00    4.46
+          Conservative             2.00  480.39
+          Error rate       2.71%  2.70%  32.44%
+
+        Overcharges less undercharges
+          Whole run   Estimate  Lower  Upper
+          Difference     13.20  -6.45  32.85
+          Ratio          13.10  -6.64  32.83
+
+        Bounds are two-sided, at 95% confidence. The difference and ratio bounds are too narrow
+        when errors are few, so the verdict uses the conservative ones. Those assume that no unseen
+        error is larger than the allowance, or its band's largest invoice or error if that's more.
+
+        Verdict: ACCEPT
+        Overcharges are at most 504.41, which is within the tolerance of 1,000.00.
+
+        """,
+    }
+  })
+}
+
+test "report refuses a word that's nearly lost" with scenarios {
+  with_lost_sheet(one_lost.replace("lost,roaming=1.00; tax=", "lost?,"), () => {
+    expect run_command("report audit")
+      == refused(`audit/sheet-1.csv: line 16: "lost?" isn't an amount such as 1234.50`)
+  })
+}
+
+test "errors leaves a lost invoice off the list, and says so" with scenarios {
+  (correct, exit_code, warning): (Str, u8, Str) =
+    each(("21.00", 0, ""), ("", 4, "billing-audit: 1 invoice unchecked, so more may be wrong\n"))
+  with_lost_sheet(one_lost.replace("21.00,21.00", "21.00,{correct}"), () => {
+    expect run_command("errors run.csv audit") == CommandResult {
+      exit_code,
+      stdout: """
+        \u{feff}invoice,billed,correct,overcharged,undercharged,cause,account
+        B06,23.00,18.00,5.00,0.00,late fee,AC106
+        B27,85.00,87.00,0.00,2.00,unbilled calls,AC127
+
+        """,
+      stderr: "billing-audit: 1 invoice lost, and not listed\n{warning}",
+    }
+  })
+}
+
+test "extend doesn't replace a lost invoice" with scenarios {
+  with_lost_sheet(one_lost, () => {
+    expect run_command("extend run.csv audit --size 25").exit_code == 0
+    added = ids_on_sheet(2)
+    expect added.words().count() == 4 and not added.contains("B31")
+
+    fill_in("audit/sheet-2.csv")
+    (code, text) = report()
+    expect code == 0 and text.starts_with("Lost: 1 invoice, counted as overcharged by 95.00\n")
+  })
+}

@@ -1,7 +1,7 @@
 // The worksheets that people fill in as they check the invoices.
 import csv
 import ./billing { Invoice }
-import ./evaluation { Corrections }
+import ./evaluation { Corrections, Entry }
 import ./money { Amount }
 import ./problem { problem }
 import ./rows { Row }
@@ -62,7 +62,7 @@ pub type Returns {
   listed: Set<Text> = Set(),
   pub readonly corrections: Corrections = Map(),
 }
-  // An amount is only held for an invoice that's in the sample, and whose row has been read.
+  // An entry is only held for an invoice that's in the sample, and whose row has been read.
   claim every id: Text {
     if @corrections.has(id) { @billed.has(id) and @listed.has(id) }
   }
@@ -88,14 +88,12 @@ fn Returns.add_row(edit self, row: Row) {
   require row.cells.size == 3
 
   spec named = csv.unescape_formula(row.cells[0])
-  spec entered = money.parse_amount(row.cells[2])
+  spec entered = entry_in(row.cells[2])
   claim if row.cells.get(2) == "" { @corrections == old @corrections }
 
-  // A filled cell records its amount for the row's invoice, which had none. No other is touched.
+  // A filled cell records its entry for the row's invoice, which had none. No other is touched.
   claim if succeeds and row.cells[2] != "" {
-    entered is some(correct)
-      and @corrections.get(named) == :amount(correct)
-      and not (old @corrections).has(named)
+    entered is not none and @corrections.get(named) == entered and not (old @corrections).has(named)
   }
 
   claim every id: Text {
@@ -105,7 +103,7 @@ fn Returns.add_row(edit self, row: Row) {
   claim if fails { @corrections == old @corrections }
 
   // A row is taken just if it's the first for a drawn invoice, has the amount that was billed,
-  // and is blank or has a correct amount.
+  // and is blank, is marked lost or has a correct amount.
   claim succeeds
     == (@billed.get(named) is some(amount)
       and not (old @listed).has(named)
@@ -128,5 +126,12 @@ fn Returns.add_row(edit self, row: Row) {
   }
 
   @listed.add(id)
-  if not row.cells[2].is_empty() { @corrections[id] = :amount(row.amount(2)) }
+  cell = row.cells[2]
+  if cell.is_empty() { return }
+  @corrections[id] = if cell.equals_no_case_ascii("lost") { :lost } else { :amount(row.amount(2)) }
+}
+
+spec fn entry_in(cell: Str) -> Entry? {
+  if cell.equals_no_case_ascii("lost") { return Entry.lost }
+  Entry.amount(try money.parse_amount(cell))
 }

@@ -33,7 +33,25 @@ test "refuses a row that it can't trust" {
   expect refusal(["A,10,ok"]) == `line 2: "ok" isn't an amount such as 1234.50`
 }
 
-type Cell = missing | blank | filled(Amount)
+test "lost is read in any case, and with spaces around it" {
+  var back = returns()
+  back.add_sheet("invoice,billed,correct\nA,10,{each("lost", " LOST ", "\tlOsT", `" Lost"`)}\n")
+  expect back.corrections.keys() == ["A"] and back.corrections.get("A") == :lost
+}
+
+test "no other word means lost, and a lost row is checked like any other" {
+  word = each("lost?", "los", "l ost", "lost 5", "(lost)", "missing")
+  expect refusal(["A,10,{word}"]) == "line 2: \"{word}\" isn't an amount such as 1234.50"
+  expect refusal(["A,lost,lost"]) == `line 2: "lost" isn't an amount such as 1234.50`
+  expect refusal(["A,9,lost"]) == "line 2: invoice A was billed 10.00, not 9"
+  expect refusal(["A,10,lost", "A,10,9"]) == "line 2: invoice A is listed twice"
+}
+
+test "a sheet with only a lost invoice isn't blank" {
+  expect not is_blank("invoice,billed,correct\nA,10,\nB,10,lost\n")
+}
+
+type Cell = missing | blank | lost | filled(Amount)
 
 test "each invoice gets the amount on its own row, however the sheets are arranged" (
   cells: [Cell; 5],
@@ -48,7 +66,12 @@ test "each invoice gets the amount on its own row, however the sheets are arrang
     var table_rows: List<List<Text>> = [["invoice", "billed", "correct", "note"]]
     for at in on_sheet {
       if cells[at] is :missing { continue }
-      correct = if cells[at] is :filled(amount) { amount.text() } else { "" }
+      correct = match cells[at] {
+        :filled(amount) => amount.text()
+        :lost => "lost"
+        else => ""
+      }
+
       table_rows.push([invoices[at].id, invoices[at].amount.text(), correct, "7.00"])
     }
 
@@ -58,6 +81,7 @@ test "each invoice gets the amount on its own row, however the sheets are arrang
   var expected: Corrections = Map()
   for at, cell in cells {
     if cell is :filled(amount) { expected["N{at}"] = :amount(amount) }
+    if cell is :lost { expected["N{at}"] = :lost }
   }
 
   expect back.corrections == expected
