@@ -1,6 +1,5 @@
 // Breaks the overcharges, or the undercharges, down by what caused them.
 import ./bands { Allowance }
-import ./billing { Invoice }
 import ./bounds { Evidence, Range }
 import ./evaluation { Evaluation }
 import ./plan { Plan, Positive }
@@ -137,7 +136,7 @@ fn group(strata: [Stratum], direction: Measure, cells: CauseCells) -> List<Group
         == errors_in(strata[..band], direction) + errors_among(stratum.checks[..at], direction)
 
       error = Positive.of(check.error(direction)) else continue
-      parts = parts_of(check.invoice, error, cells)
+      parts = parts_of(check, error, cells)
       spec before = by_cause.values().sum(total_of)
       for added, part in parts {
         invariant by_cause.values().sum(total_of) == before + parts[..added].sum(done => done.cents)
@@ -152,11 +151,13 @@ fn group(strata: [Stratum], direction: Measure, cells: CauseCells) -> List<Group
   groups.sorted_by(cause => cause.name[..])
 }
 
-fn parts_of(invoice: Invoice, error: Positive, cells: CauseCells) -> List<Part> {
+fn parts_of(check: Check, error: Positive, cells: CauseCells) -> List<Part> {
   claim if succeeds { result.sum(part => part.cents) == error }
 
-  cell = cells.get(invoice.id) else return split_error("", error)
+  if check.is_lost { return [Part { cause: "(lost)", cents: error }] }
+  id = check.invoice.id
+  cell = cells.get(id) else return split_error("", error)
   split_error(cell.text, error) catch e {
-    fail problem("{cell.sheet_name}: line {cell.line}: invoice {invoice.id}: {e.message}")
+    fail problem("{cell.sheet_name}: line {cell.line}: invoice {id}: {e.message}")
   }
 }

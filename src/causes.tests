@@ -1,3 +1,4 @@
+import ./billing { Invoice }
 import ./evaluation { Corrections, evaluate }
 import ./money { Money }
 import ./plan { Request }
@@ -93,6 +94,27 @@ test "the rows match a plain reading of the rules, in a second round" (
   direction: Measure = if is_over { :overcharge } else { :undercharge }
   expect break_down(audit, evaluation, direction, cells_for(audit, faults))
     == Breakdown { causes, all }
+}
+
+test "lost invoices get the row that 0.00 and a cause of their own would, whatever their cells say" (
+  faults: [Faults; 15],
+  is_lost: [Bool; 15],
+  is_over: Bool,
+) {
+  run = run_of(List.filled_by(40, at => money.Amount(10 * at - 155)))
+  audit = plan.draw(run, terms, Request { size: 15, band_limit: 3 })
+  var with_lost = corrections_for(audit, faults, [0, 1, 2]), with_zeros = copy with_lost
+  var named = cells_for(audit, faults)
+  for at, invoice in audit.drawn {
+    if not is_lost[at] { continue }
+    with_lost[invoice.id] = :lost
+    with_zeros[invoice.id] = :amount(0)
+    named[invoice.id] = CauseCell { text: "(lost)", sheet_name: "sheet", line: at }
+  }
+
+  direction: Measure = if is_over { :overcharge } else { :undercharge }
+  expect break_down(audit, evaluate(audit, with_lost), direction, cells_for(audit, faults))
+    == break_down(audit, evaluate(audit, with_zeros), direction, named)
 }
 
 test "the estimates add up to the report's, even where that has lost its cents" (errors: [u16; 7]) {
