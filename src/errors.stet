@@ -28,14 +28,12 @@ pub fn found_wrong(drawn: [Invoice], corrections: Corrections) -> List<Check> {
     invoice => corrections.get(invoice.id) is some(:amount(correct)) and correct != invoice.amount
   )
 
-  checks = drawn.filter_map(invoice => match corrections.get(invoice.id) {
-    some(:amount(correct)) => some(Check { invoice, correct })
-    some(:lost) | none => none
+  wrong = drawn.filter_map(invoice => match corrections.get(invoice.id) {
+    some(:amount(correct)) if correct != invoice.amount => some(Check { invoice, correct })
+    else => none
   })
 
-  checks
-    .filter(check => check.correct != check.invoice.amount)
-    .sorted_by(check => check.invoice.id[..])
+  wrong.sorted_by(check => check.invoice.id[..])
 }
 
 pub fn to_csv(wrong: [Check], causes: CauseCells, details: Details) -> Text {

@@ -146,6 +146,12 @@ fn print_errors(invoices: cli.File, folder: Folder) -> u8 {
       and listed == errors.found_wrong(saved.drawn, entered.0)
   }
 
+  // A lost invoice is never on the list to refund.
+  claim before errors.to_csv(listed, _, _) {
+    last Folder.read_corrections_and_causes returned entered
+      and listed.all(check => entered.0.get(check.invoice.id) != :lost)
+  }
+
   text = io.read_text(invoices.path())
   audit = folder.read_plan()
   audit.check_run(parse_run(invoices, text))

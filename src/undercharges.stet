@@ -13,7 +13,9 @@ pub proof fn undercharges_are_ignored(plan: Plan, one: Corrections, other: Corre
 
   prove every home in 0..plan.bands.size {
     overcharges_of(checks_in(plan, home, plan.drawn, one))
-      == overcharges_of(checks_in(plan, home, plan.drawn, other))
+        == overcharges_of(checks_in(plan, home, plan.drawn, other))
+      and worst_of(checks_in(plan, home, plan.drawn, one), plan.allowance)
+        == worst_of(checks_in(plan, home, plan.drawn, other), plan.allowance)
   } by {
     same_overcharges(plan, home, plan.drawn, one, other)
   }
@@ -22,6 +24,7 @@ pub proof fn undercharges_are_ignored(plan: Plan, one: Corrections, other: Corre
     same_evidence(a, b, plan.allowance)
   }
 
+  prove lost_among(plan.drawn, one) == lost_among(plan.drawn, other)
   prove plan.drawn.all(invoice => counted_amount(invoice, one) is not none)
     == plan.drawn.all(invoice => counted_amount(invoice, other) is not none)
 }
@@ -56,6 +59,10 @@ spec fn overcharges_of(checks: [Check]) -> [Size] {
   checks.map(check => Size(check.error(:overcharge)))
 }
 
+spec fn worst_of(checks: [Check], allowance: Allowance) -> [Size] {
+  checks.map(check => check.worst_overcharge(allowance))
+}
+
 proof fn same_overcharges(
   plan: Plan,
   home: Int,
@@ -67,6 +74,8 @@ proof fn same_overcharges(
 
   claim overcharges_of(checks_in(plan, home, invoices, one))
     == overcharges_of(checks_in(plan, home, invoices, other))
+  claim worst_of(checks_in(plan, home, invoices, one), plan.allowance)
+    == worst_of(checks_in(plan, home, invoices, other), plan.allowance)
 }
 
 proof fn same_evidence(one: [Stratum], other: [Stratum], allowance: Allowance) {
@@ -75,10 +84,16 @@ proof fn same_evidence(one: [Stratum], other: [Stratum], allowance: Allowance) {
     one[at].band == other[at].band
       and one[at].drawn == other[at].drawn
       and overcharges_of(one[at].checks) == overcharges_of(other[at].checks)
+      and worst_of(one[at].checks, allowance) == worst_of(other[at].checks, allowance)
   }
 
   claim if bounds.gather(one, :overcharge, allowance) returns a
       and bounds.gather(other, :overcharge, allowance) returns b {
+    a == b
+  }
+
+  claim if bounds.gather_worst_case(one, allowance) returns a
+      and bounds.gather_worst_case(other, allowance) returns b {
     a == b
   }
 }
