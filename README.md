@@ -17,10 +17,10 @@ who check them.
 
 `draw` prints the bands and writes `plan.json` and `sheet-1.csv` in the audit's folder. In the
 sheet's `correct` column, enter what each invoice should have been, even if it was right. A blank
-means unchecked. In a spreadsheet, open the `invoice` column as text, or an id such as MAR12 may be
-turned into a date, and its row refused. The `cause` column is optional, and can be added to an
-older sheet. It names what caused an error, as in `roaming`, or splits the error's size among
-several causes, as in `roaming=4.50; tax=0.50`.
+means unchecked, and [`lost`](#lost-invoices) that its records are gone. In a spreadsheet, open the
+`invoice` column as text, or an id such as MAR12 may be turned into a date, and its row refused. The
+`cause` column is optional, and can be added to an older sheet. It names what caused an error, as in
+`roaming`, or splits the error's size among several causes, as in `roaming=4.50; tax=0.50`.
 
     sh examples/fill-sheet.sh tmp/audit/sheet-1.csv
     out/billing-audit report tmp/audit
@@ -89,12 +89,38 @@ its draw.
 | Sample more | The tolerance lies between them | 3 |
 | Finish checking | Some invoices are unchecked, and the others don't reject the run | 4 |
 
+A [lost bill below the allowance](#lost-invoices) can hold back an acceptance.
+
 Whatever the verdict, `causes` and `errors` exit with 0, or with 4 while an invoice is unchecked.
 Any command exits with 2 if it can't do its job.
 
 A file needn't end with a line break, so **one that's cut short can go unnoticed.** A run then
 passes for a smaller one, and a sheet's last amount is read with the digits that are left. Compare
 the run's count of invoices, which `draw` and `report` print, with the billing system's.
+
+## Lost invoices
+
+If an invoice's records are gone, and nobody can work out what it should have been, write `lost` in
+its `correct` column, in any case. It then counts as if it should have been 0.00, so its whole bill
+is an overcharge, and the audit doesn't wait for it. `report` says what was assumed:
+
+    Lost: 2 invoices, counted as overcharged by 2,495.00
+
+`causes` puts it under `(lost)`, whatever its `cause` says. `errors` leaves it off the list, and
+says on standard error how many are lost. `extend` doesn't replace it. If the records turn up,
+replace the word with the amount.
+
+**A lost invoice stands for the others in its band, as any error does, so a few can get a good run
+rejected.** If 30 of a band's 90,000 invoices are drawn, one lost bill of 50.00 adds 150,000.00 to
+the estimate. So leave the cell blank while you're still looking.
+
+For some bills, 0.00 isn't the cautious guess:
+- **A lost zero bill** would count as correct, so it stays unchecked, and the audit waits for it.
+- **A lost credit** counts as an undercharge, and adds nothing to the amount on the `Lost:` line.
+- **A lost bill below the allowance,** which includes any credit, may have been overcharged by more
+  than it billed. So a run is only accepted if it still would be with each of those overcharged by
+  the allowance. If that's all that stops it, the report says so, and the verdict is to sample more,
+  or to finish checking if the whole run was drawn.
 
 ## The method
 
@@ -131,13 +157,16 @@ Proved, with where each proof stops:
   later one gets one for each invoice that its round added, with the billed amount and nothing
   entered. The plan is only saved once that sheet is there. Turning those rows into CSV is only
   tested, and a sheet can be edited afterward.
-- **Reading a row.** A blank `correct` cell records no amount. A filled one records its amount for
-  that row's invoice alone. A row is refused just if it's a repeat, isn't in the sample, has a
-  different billed amount or has a cell that should be an amount and isn't. Finding the cells in the
-  file, reading an id or an amount from one, and that the report gets just the amounts on the
-  folder's sheets, are only tested.
-- **Unchecked invoices.** Unless every drawn invoice has an amount, there are no estimates or upper
-  bounds, the run isn't accepted, and `report` doesn't exit with 0.
+- **Reading a row.** A blank `correct` cell records nothing. A filled one records its amount, or
+  that it's lost, for that row's invoice alone. A row is refused just if it's a repeat, isn't in the
+  sample, doesn't have the billed amount or has a `correct` cell that's none of those. Finding the
+  cells in the file, reading an id or an amount from one, and that the report gets just the entries
+  on the folder's sheets, are only tested.
+- **Unchecked invoices.** Unless every drawn invoice has an amount, or is lost and isn't a zero
+  bill, there are no estimates or upper bounds, the run isn't accepted, and `report` doesn't exit
+  with 0.
+- **Lost invoices.** A lost invoice never counts as correct, and is never among the rows of the list
+  of errors. In the totals found, it counts as 0.00.
 - **No errors found.** Unless the whole run was drawn, the upper bounds on how many invoices are
   overcharged and undercharged are each at least one, and one invoice never rounds up to 0%. That
   the report rounds those bounds up is only tested.
@@ -146,18 +175,22 @@ Proved, with where each proof stops:
   allowance that was asked for, or one above zero if none was. That the default is the average, and
   that the cuts, the shares and the suggested sizes use the allowance, are only tested.
 - **Undercharges.** The overcharges and the undercharges found are each the exact total over the
-  checked invoices, and overcharges above the tolerance reject the run. The verdict, and the
-  conservative bounds on the overcharges' amount and rate, are the same whatever was undercharged.
+  checked and lost invoices, and overcharges above the tolerance reject the run. The verdict and the
+  conservative bounds on the overcharges' amount and rate are the same whatever was undercharged.
   That the overcharges' difference and ratio estimates are the same too is only tested.
 - **Causes.** For each kind of error, the causes' amounts add up exactly to what the report found.
   Their estimates add up exactly to the `all` row's, since the largest takes any gap that rounding
   leaves. That the `all` row has the report's figures, that each cent goes to the cause that its
   cell names, and how the estimates are shared and rounded, are only tested.
-- **The list of errors.** It gets one row for each drawn invoice whose correct amount isn't the
+- **The list of errors.** It gets one row for each drawn invoice whose entered amount isn't the
   billed one, with its id and those two amounts, and no other rows. Their other cells, their order
   and turning them into CSV are only tested. Neither `errors` nor `causes` writes a file.
 
 Only tested:
+- That a lost invoice gives the estimates and bounds that 0.00 would, its `Lost:` line and `(lost)`
+  row, and that an audit with none has the answers that it had.
+- That losing records never gets a run accepted that they'd have kept from it, if their errors are
+  no larger than the allowance.
 - That nothing in the `cause` column changes a sample or a report.
 - Which splits are refused, and each cause's counts, estimate, bounds and place in the table
   (against a plain model, and the report with the other causes taken out).

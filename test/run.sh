@@ -51,3 +51,15 @@ expect_text 'roaming    8,334   37,503.00'
 expect_exit 0 errors run.csv audit
 expect_equal 'wrong invoices' "$(grep -c INV- out)" 34653
 expect_equal 'different ones' "$(grep -o 'INV-[0-9]*' out | sort -u | wc -l)" 34653
+
+# If every record is lost, all but the credits are overcharges, and there's nothing to refund.
+for sheet in audit/sheet-*.csv; do
+  awk -F, 'NR == 1 { print; next } { print $1 "," $2 ",lost," $4 }' "$sheet" > lost.csv
+  mv lost.csv "$sheet"
+done
+expect_exit 1 report audit
+expect_text 'Lost: 1,000,000 invoices, counted as overcharged by 61,422,923.55'
+expect_exit 0 causes audit
+expect_text '(lost)  995,000  61,422,923.55'
+expect_exit 0 errors run.csv audit
+expect_equal lines "$(wc -l < out)" 1
