@@ -159,9 +159,9 @@ Proved, with where each proof stops:
   tested, and a sheet can be edited afterward.
 - **Reading a row.** A blank `correct` cell records nothing. A filled one records its amount, or
   that it's lost, for that row's invoice alone. A row is refused just if it's a repeat, isn't in the
-  sample, doesn't have the billed amount or has a `correct` cell that's none of those. Finding the
-  cells in the file, reading an id or an amount from one, and that the report gets just the entries
-  on the folder's sheets, are only tested.
+  sample, doesn't have the billed amount or has a `correct` cell that isn't blank, `lost` or an
+  amount. Finding the cells in the file, reading an id or an amount from one, and that the report
+  gets just the entries on the folder's sheets, are only tested.
 - **Unchecked invoices.** Unless every drawn invoice has an amount, or is lost and isn't a zero
   bill, there are no estimates or upper bounds, the run isn't accepted, and `report` doesn't exit
   with 0.
