@@ -143,54 +143,58 @@ For some bills, 0.00 isn't the cautious guess:
 
 ## What's proved, and what's tested
 
-Proved, with where each proof stops:
-- **The sample.** The bands' allocations add up exactly to what's being shared, and a sample that's
-  drawn or extended has exactly the size that was asked for. It holds only the run's invoices, none
-  of them twice, and every very large one. Reading the run's CSV, and that each band gets its own
-  allocation, are only tested.
+The proofs cover what happens between reading the files and printing the answers. **Reading and
+writing CSV, gathering the entries from an audit's sheets, and the text that's printed are only
+tested.** So is how often the bounds, and the verdict that rests on them, are right.
+
+Proved:
+- **The sample.** It has exactly the size that was asked for, and the bands' allocations add up
+  exactly. It holds only the run's invoices, none of them twice, and every very large one. That each
+  band gets its own allocation is only tested.
 - **Repeating a draw.** A draw uses only the invoices, the options and the seed, and the order of
   the invoices makes no difference.
 - **Extending.** It keeps all that was drawn, and the seed, tolerance, confidence, very large
   amount, allowance and bands. It only succeeds if the saved sample is one of this run, which it
   checks on every call.
-- **Writing the sheets.** The first sheet gets one row for each invoice in the sample, and each
-  later one gets one for each invoice that its round added, with the billed amount and nothing
-  entered. The plan is only saved once that sheet is there. Turning those rows into CSV is only
-  tested, and a sheet can be edited afterward.
+- **Writing the sheets.** Each round's sheet gets one row for each invoice that the round drew, with
+  the billed amount and nothing entered. The plan is only saved once that sheet is there. A sheet
+  can be edited afterward.
 - **Reading a row.** A blank `correct` cell records nothing. A filled one records its amount, or
-  that it's lost, for that row's invoice alone. A row is refused just if it's a repeat, isn't in the
+  that it's lost, for that row's invoice alone. A row is refused if it's a repeat, isn't in the
   sample, doesn't have the billed amount or has a `correct` cell that isn't blank, `lost` or an
-  amount. Finding the cells in the file, reading an id or an amount from one, and that the report
-  gets just the entries on the folder's sheets, are only tested.
-- **Unchecked invoices.** Unless every drawn invoice has an amount, or is lost and isn't a zero
-  bill, there are no estimates or upper bounds, the run isn't accepted, and `report` doesn't exit
-  with 0.
-- **Lost invoices.** A lost invoice never counts as correct, and is never among the rows of the list
-  of errors. In the totals found, it counts as 0.00.
-- **No errors found.** Unless the whole run was drawn, the upper bounds on how many invoices are
-  overcharged and undercharged are each at least one, and one invoice never rounds up to 0%. That
-  the report rounds those bounds up is only tested.
+  amount. Any other well-formed row is taken. Reading an id or an amount from a cell is only tested.
+- **Unchecked invoices.** While a drawn invoice is unchecked, the report has no estimates or upper
+  bounds, the run isn't accepted, and `report` doesn't exit with 0. An invoice is unchecked if
+  nothing is entered for it, or if it's a lost zero bill.
+- **Lost invoices.** A lost invoice is never on the list of errors, and never counts as correct. The
+  totals found take its correct amount to be 0.00. That makes a lost credit an undercharge, so
+  **losing a large credit's records can hide an overcharge,** and get a bad run accepted.
+- **No errors found.** Unless the whole run was drawn, the upper bounds allow for at least one
+  overcharged invoice and one undercharged. That the report rounds those rates up, and so never
+  shows 0%, is only tested.
 - **The allowance.** Unless the whole run was drawn, the conservative upper bounds on the amounts
   overcharged and undercharged are each at least what was found plus the allowance. A draw has the
   allowance that was asked for, or one above zero if none was. That the default is the average, and
   that the cuts, the shares and the suggested sizes use the allowance, are only tested.
-- **Undercharges.** The overcharges and the undercharges found are each the exact total over the
-  checked and lost invoices, and overcharges above the tolerance reject the run. The verdict and the
-  conservative bounds on the overcharges' amount and rate are the same whatever was undercharged.
-  That the overcharges' difference and ratio estimates are the same too is only tested.
-- **Causes.** For each kind of error, the causes' amounts add up exactly to what the report found.
+- **Undercharges.** The overcharges and the undercharges found are totaled exactly and separately.
+  If the overcharges found are above the tolerance, the run is rejected. Whether a checked invoice
+  was right or undercharged makes no difference to the verdict, or to the conservative bounds on the
+  overcharges' amount and rate. That it makes none to their estimates is only tested. A lost credit
+  wasn't checked, and can hold back an acceptance.
+- **Causes.** For each kind of error, the causes' amounts add up exactly to the total found.
   Their estimates add up exactly to the `all` row's, since the largest takes any gap that rounding
   leaves. That the `all` row has the report's figures, that each cent goes to the cause that its
   cell names, and how the estimates are shared and rounded, are only tested.
 - **The list of errors.** It gets one row for each drawn invoice whose entered amount isn't the
-  billed one, with its id and those two amounts, and no other rows. Their other cells, their order
-  and turning them into CSV are only tested. Neither `errors` nor `causes` writes a file.
+  billed one, with its id and those two amounts, and no other rows. The rows' order and their other
+  cells, including the amount to refund and the account, are only tested. Neither `errors` nor
+  `causes` writes a file.
 
 Only tested:
 - That a lost invoice gives the estimates and bounds that 0.00 would, its `Lost:` line and `(lost)`
   row, and that an audit with none has the answers that it had.
-- That losing records never gets a run accepted that they'd have kept from it, if their errors are
-  no larger than the allowance.
+- That a run that's accepted with lost invoices would also be accepted with their true amounts, if
+  none was overcharged by more than the allowance.
 - That nothing in the `cause` column changes a sample or a report.
 - Which splits are refused, and each cause's counts, estimate, bounds and place in the table
   (against a plain model, and the report with the other causes taken out).
