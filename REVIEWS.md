@@ -63,3 +63,59 @@ Each of these was seen, and could hurt. The first three are NOTES.md's open ques
    that way turned a REJECT into an ACCEPT, with no notice.
 7. **A no-break space isn't trimmed,** and pasted text often has one. `causes` then shows two rows
    that both read `roaming`, and splits the fault between them. `lost` with one is refused.
+
+## 2027-01-07, at 7740035
+
+A second review, of what the first left out. One small new bug, in the estimated error rate. No
+wrong sample, amount, bound or refund was found, and no panic. The code hasn't changed since the
+first review, so its two bugs still stand.
+
+### What was tried
+- 600 random audits of three rounds each, against a separate model of the conservative bounds, the
+  difference and ratio estimates and their bounds, the error rates and the verdict. All matched,
+  apart from the bug below.
+- Following `report`'s suggested sizes, with nothing lost. All 480 clean audits were accepted in the
+  next round. Of 500 with errors, all reached a verdict, and 499 the right one.
+- The exact risk of accepting a bad run of a million equal bills, 3,000 of them wrong, if up to 20
+  rounds are sized to accept it. In the model, it was within the confidence from 90% to 99.9%.
+- 200 audits drawn by four earlier commits, and extended by this one. Samples and figures matched.
+- 300 `extend`s killed at random and repeated, standard output on a full disk, odd paths and seeds,
+  and whether 1,500 two-round draws were even.
+- Sheets with other encodings, separators and line endings, and causes with quotes, line breaks,
+  control characters or 3 MB of text.
+- A million invoices with 42 columns (500 MB), in 639 bands. No command took over 1 s.
+
+### Bugs
+**1. The estimated error rate is wrong in a small run, and can be rounded down.**
+- Input: 400 invoices of 50.00, drawn with `--size 300 --seed 1 --tolerance 1000`. Enter 45.00 for
+  any one, and 50.00 for the rest.
+- What it did: `Error rate  0.25%  0.25%  2.00%`. The estimate equals its own lower bound, as if all
+  100 undrawn invoices were right, though the difference estimate of 6.67 does project to them.
+- The right answer: 0.34%. One in 300 is 0.333%, and NOTES.md says that error rates are rounded up.
+- It errs both ways. With `--size 250`, it gave 0.50% for 0.40%. With 300 of 1,000, it gave 0.30%
+  for 0.34%. The gap is at most half an invoice, so it hardly shows in a run of a million, and it
+  changes no amount or verdict.
+
+### For the owner to decide
+Each of these was seen, and could hurt.
+1. **An audit from before allowances still accepts a bad run of zero bills.** Take 90,000 bills of
+   45.00 and 10,000 zero bills, of which 2,500 were owed 45.00. Drawn at 0771373 with `--size 300
+   --tolerance 100000`, today's `report` accepts it for 52 of 100 seeds. The owner asked that such
+   audits keep their figures, but the only sign is `Allowance:  0.00`. Should `report` warn?
+2. **Extending to the size in `draw`'s note seldom gets a clean run accepted.** It fell short in 439
+   of 480 audits. Take 20,000 correct bills of 50.00, with `--size 100 --seed 1 --tolerance 10000`.
+   The note says "it needed about 370". Extended to 370, it says 500, and then 560, 620, 660 and
+   700, with SAMPLE MORE each time. The note is true of the round just drawn, but doesn't say that
+   the next needs more. `report` suggests 630 from the start.
+3. **Drawing one more invoice can undo a REJECT.** Take the same bills, with `--size 300 --seed 1
+   --tolerance 5000`, and enter 0 for five. That's REJECT, "at least 5,411.62". Extended to 301,
+   with the new one correct, it's SAMPLE MORE, and nothing says that the run was rejected before.
+4. **The list of errors can have two columns with one heading.** If the run has a date under
+   `billed`, `errors` prints `billed` twice, and a script that reads by heading gets the date in
+   place of the amount. The same goes for `overcharged`, the amount to refund, and for `cause`.
+5. **Ditto marks in the `cause` column can hide a row,** if they're typed in a text editor. Draw A,
+   B and C with `--size 3 --tolerance 12`, and enter the rows `A,40.00,35.00,tax`, `B,50.00,45.00,"`
+   and `C,60.00,55.00,"`. As CSV, C's row is B's cause. So C is reported as unchecked and is left
+   off the refunds, and REJECT becomes FINISH CHECKING. It can't get a run accepted.
+6. **A run's `Total` row is taken for an invoice.** That doubles the run's total and the default very
+   large amount, as from 3,500.00 to 7,000.00. It shows in the table of bands and on the sheet.
