@@ -1365,3 +1365,72 @@ test "a lost credit hides no overcharge, and a lost zero bill is still waited fo
     }
   })
 }
+
+// The rows of a run for `count` invoices, numbered from 1, which take these amounts in turn.
+fn numbered(prefix: Str, count: Size, amounts: [Str]) -> Text {
+  List
+    .filled_by(count, at => "{prefix}{(at + 1).zero_pad(5)},{amounts[at % amounts.size]}\n")
+    .join("")
+}
+
+fn with_audit(run_rows: Str, options: Str, scene: fn()) {
+  with_tool(() => {
+    write_file("run.csv", "invoice,amount\n{run_rows}")
+    expect run_command("draw run.csv audit --seed 1 {options}").exit_code == 0
+    scene()
+  })
+}
+
+test "one error in 300 is a rate of 0.34%, and 21 are exactly 7.00%" with scenarios {
+  with_audit(numbered("I", 400, ["50"]), "--size 300 --tolerance 1000", () => {
+    listed = ids_on_sheet(1)
+    ids = listed.words().list()
+    fill_in("audit/sheet-1.csv", [(ids[0], "45")] + ids[1..22].map(id => (id, "51")))
+    expect run_command("report audit") == CommandResult {
+      stdout: """
+        Sample:     300 of 400 invoices, from seed 1, in 1 round
+        Very large: 66.67 or more
+        Allowance:  50.00 of error on any invoice, however small
+        Tolerance:  1,000.00 of overcharges, at 95% confidence
+
+        Band   From     To  Invoices      Total  Drawn
+        1     50.00  50.00       400  20,000.00    300
+        all                      400  20,000.00    300
+
+        Overcharges: 1 found, for 5.00
+          Whole run     Estimate  Lower   Upper
+          Difference        6.67   5.00   13.23
+          Ratio             6.67   5.00   13.23
+          Conservative             5.00  258.48
+          Error rate       0.34%  0.25%   2.00%
+
+        Undercharges: 21 found, for 21.00
+          Whole run     Estimate  Lower   Upper
+          Difference       28.00  22.19   33.81
+          Ratio            28.00  22.19   33.81
+          Conservative            21.00  283.81
+          Error rate       7.00%  5.25%  10.75%
+
+        Overcharges less undercharges
+          Whole run   Estimate   Lower   Upper
+          Difference    -21.33  -30.16  -12.50
+          Ratio         -21.33  -30.16  -12.50
+
+        Bounds are two-sided, at 95% confidence. The difference and ratio bounds are too narrow
+        when errors are few, so the verdict uses the conservative ones. Those assume that no unseen
+        error is larger than the allowance, or its band's largest invoice or error if that's more.
+
+        Verdict: ACCEPT
+        Overcharges are at most 258.48, which is within the tolerance of 1,000.00.
+
+        """,
+    }
+  })
+}
+
+test "one error in 250 is a rate of exactly 0.40%" with scenarios {
+  with_audit(numbered("I", 400, ["50"]), "--size 250 --tolerance 1000", () => {
+    fill_in("audit/sheet-1.csv", [(ids_on_sheet(1).cut(' ').0, each("45", "55"))])
+    expect report().1.contains("Error rate       0.40%")
+  })
+}
