@@ -1,4 +1,5 @@
 import ./evaluation { Corrections, Entry }
+import ./money { Amount, Money }
 import ./plan { Request, Terms }
 import ./samples { run_of, terms }
 
@@ -30,4 +31,45 @@ test "the report says when only lost small bills keep a run from being accepted"
     A lost invoice may have been overcharged by the whole allowance, even if its bill was less.
     Overcharges could then be 4,000.00, which is above the tolerance of 3,700.00.
     """
+}
+
+type BandCount = Int where 5 <= it <= 300
+type SampleSize = Int where 8 <= it <= 15
+type Sign = Int where -1 <= it <= 1
+
+// The model counts in 360,360ths, which any band's sample of up to 15 divides.
+const unit = 360_360
+
+test "the estimated error rate is the bands' weighted rate, rounded up once" (
+  counts: [BandCount; 3],
+  size: SampleSize,
+  signs: [Sign; 15],
+) {
+  run = run_of(
+    List.filled(counts[0], Amount(10))
+      + List.filled(counts[1], Amount(-30))
+      + List.filled(counts[2], Amount(90))
+      + [5000]
+  )
+  audit = plan.draw(run, terms, Request { size, very_large: 1000, allowance: 0, band_limit: 3 })
+  var corrections: Corrections = Map()
+  for at, invoice in audit.drawn {
+    corrections[invoice.id] = :amount(invoice.amount - Money.units(signs[at]))
+  }
+
+  var expected = List<Text>()
+  for sign in [1, -1] {
+    var wrong = 0
+    for at, invoice in audit.drawn {
+      band = audit.bands.first_where(band => band.holds(invoice)) else panic("it's in a band")
+      if signs[at] == sign { wrong += band.count * unit / audit.drawn_from(band).size }
+    }
+
+    hundredths = (wrong * 10_000).ceil_div(run.invoices.size * unit)
+    if wrong > 0 { expected.push("{Percent.units(hundredths)}%") }
+  }
+
+  text = describe_evaluation(audit, evaluation.evaluate(audit, corrections))
+  rows = text.lines().filter(line => line.contains("Error rate"))
+  expect rows.map(row => Text(row.words().list()[2])) == expected
 }
