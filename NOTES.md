@@ -31,7 +31,8 @@ every bill. Entering 0 still gives the ticket's figures and verdict in each of t
 12. The list of errors has each invoice that was found wrong once, and no other.
 13. Nothing in the `cause` column changes a sample or a report.
 14. A lost invoice is never on the list to refund.
-15. An audit with no lost invoices gives the same answers as before invoices could be lost.
+15. An audit with no lost invoices gives the same answers as before invoices could be lost, apart
+    from the estimated error rate.
 
 ## Other rules
 - An amount, in a file or an option, has a point and no separators, at most two decimal places and
@@ -84,4 +85,6 @@ every bill. Entering 0 still gives the ticket's figures and verdict in each of t
   bounds are shown. If the whole run is checked, only the totals found are.
 - A lower bound on overcharges or undercharges isn't shown below what was found, unless the
   estimate itself is. Error rates are rounded up, apart from their lower bounds.
+- The estimated error rate is the bands' rates, weighted by their counts of invoices, and rounded
+  just once, to a hundredth of a percent.
 - The size that's suggested for sampling more is a quarter above what would just be enough.

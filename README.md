@@ -200,7 +200,8 @@ Only tested:
   (against a plain model, and the report with the other causes taken out).
 - That the bands and the allocation are the best ones (against brute force), and that every choice
   is equally likely.
-- The estimates and bounds, against worked examples and published tables.
+- The estimates and bounds, against worked examples and published tables, and the estimated error
+  rate against exact fractions.
 - How often the conservative bounds miss the truth. For five kinds of fault, 2,000 simulated
   one-round audits try the amount and the rate of both overcharges and undercharges, and 1,000
   three-round audits try those of overcharges, with the default allowance and again with 0. Another

@@ -2,7 +2,9 @@
 // sections 5.3 and 6.11.
 import math
 import ./distributions { Tail }
+import ./plan { Percent }
 import ./strata { Check, Measure, Stratum }
+import ./weights { Weights }
 
 // The bounds are `margin` either side of `value`, in cents. If the sample shows no variation, the
 // formula's margin is zero, which would claim a certainty that no sample gives. It's none instead.
@@ -36,11 +38,17 @@ pub fn ratio(strata: [Stratum], measure: Measure, tail: Tail) -> Estimate? {
   }
 }
 
-// Estimates how many of the run's invoices have this kind of error.
-pub fn invoices_in_error(strata: [Stratum], measure: Measure) -> F64 {
+// Estimates the share of the run's invoices that have this kind of error, rounded up. In floats, a
+// rate that's exactly 7% could be rounded up to 7.01%.
+pub fn error_rate(strata: [Stratum], measure: Measure) -> Percent {
   require strata.all(stratum => stratum.checks.size == stratum.drawn)
 
-  project(strata, check => if check.error(measure) == 0 { 0.0 } else { 1.0 })
+  wrong = strata.map(stratum => stratum.checks.count(check => check.error(measure) != 0))
+  scaled = Weights(strata).project_up(wrong.map(count => i128(count) * 10_000))
+
+  // Rounding up before a division by a whole number doesn't change what that rounds up to.
+  run_size = strata.sum(stratum => stratum.band.count)
+  Percent.units(Int(scaled.div_round(run_size, :up) else panic("the run isn't empty")))
 }
 
 fn billed(check: Check) -> F64 { F64(check.invoice.magnitude().units) }

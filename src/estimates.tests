@@ -24,7 +24,8 @@ test "a worked example" {
   expect in_cents(ratio(worked_example(), measure, 0.025)) == by_ratio
 }
 
-expect invoices_in_error(worked_example(), :overcharge).to_fixed(2) == "39.33"
+// That's 39.33 of the 122 invoices, or 32.2404%.
+expect error_rate(worked_example(), :overcharge) == 32.25
 
 test "a sample with no errors gives no bounds, and not bounds of zero" {
   clean = [stratum(100, 30, 2000, [(10, 10), (20, 20)])]

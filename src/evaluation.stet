@@ -7,7 +7,7 @@ import ./bounds { Evidence, Range }
 import ./distributions { Tail }
 import ./estimates { Estimate }
 import ./money { Amount }
-import ./plan { Plan }
+import ./plan { Percent, Plan }
 import ./strata { Check, Measure, Stratum, overcharges_in, undercharges_in }
 import ./verdict { Verdict }
 
@@ -47,7 +47,7 @@ pub data Found { count: Int, cents: i128, run_at_least: i128 }
 pub data Estimates { difference: Estimate, ratio: Estimate? }
 
 // What can only be said once every drawn invoice has been checked.
-pub data Projection { estimates: Estimates, cents: Range, likely_invoices: F64, invoices: Range }
+pub data Projection { estimates: Estimates, cents: Range, likely_rate: Percent, invoices: Range }
 
 pub data Projections { overcharges: Projection, undercharges: Projection, net: Estimates }
 
@@ -240,7 +240,7 @@ fn project(
   Projection {
     estimates: estimate(strata, direction, tail),
     cents,
-    likely_invoices: estimates.invoices_in_error(strata, direction),
+    likely_rate: estimates.error_rate(strata, direction),
     invoices: bounds.range(evidence.map(band => band.counted()), tail),
   }
 }

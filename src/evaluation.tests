@@ -128,7 +128,7 @@ test "over many seeds, the estimates center on the truth and the bounds hold it"
     rate.add([found.invoices], wrong_invoices)
     by_difference += found.estimates.difference.value / 400
     by_ratio += (found.estimates.ratio?.value else panic("something was billed")) / 400
-    likely += found.likely_invoices / 400
+    likely += F64(found.likely_rate.units * run.invoices.size) / 10_000 / 400
   }
 
   expect amount.most() <= 10 and rate.most() <= 10

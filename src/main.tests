@@ -142,7 +142,7 @@ test "report keeps overcharges and undercharges apart" with scenarios {
             Difference      154.00  130.00    246.54
             Ratio           156.41  130.00    249.77
             Conservative            130.00  2,724.87
-            Error rate       7.50%   5.00%    85.00%
+            Error rate       7.00%   5.00%    85.00%
 
           Undercharges: 1 found, for 1.00
             Whole run     Estimate  Lower     Upper
@@ -526,7 +526,7 @@ test "the allowance decides the cuts, the shares, the bounds and the suggested s
           Difference      167.73  45.00    475.45
           Ratio           223.77  45.00    535.70
           Conservative            45.00  1,112.59
-          Error rate       7.41%  1.85%    38.89%
+          Error rate       6.91%  1.85%    38.89%
 
         Undercharges: none found, which doesn't show that there are none
           They could affect up to 25.93% of invoices, and come to as much as 796.80.
@@ -966,7 +966,7 @@ test "a bad split is refused by causes, and not by report" with scenarios {
           Difference      282.50  91.50    549.28
           Ratio           281.38  91.50    549.39
           Conservative            95.72  2,686.49
-          Error rate      39.51%  6.17%    92.60%
+          Error rate      38.89%  6.17%    92.60%
 
         Undercharges: none found, which doesn't show that there are none
           They could affect up to 64.20% of invoices, and come to as much as 2,239.82.
@@ -1141,14 +1141,14 @@ test "report counts a lost invoice as wholly overcharged, and says so" with scen
           Difference      126.00  100.00  225.66
           Ratio           125.02  100.00  224.95
           Conservative            100.00  710.34
-          Error rate      10.82%   5.40%  43.25%
+          Error rate       9.73%   5.40%  43.25%
 
         Undercharges: 1 found, for 2.00
           Whole run     Estimate  Lower   Upper
           Difference        2.40   2.00    4.46
           Ratio             2.38   2.00    4.46
           Conservative             2.00  480.39
-          Error rate       2.71%  2.70%  32.44%
+          Error rate       3.25%  2.70%  32.44%
 
         Overcharges less undercharges
           Whole run   Estimate  Lower   Upper
@@ -1180,14 +1180,14 @@ test "lost invoices can get a run rejected" with scenarios {
           Difference    2,526.00  2,500.00  2,625.66
           Ratio         2,525.02  2,500.00  2,624.95
           Conservative            2,500.00  3,110.34
-          Error rate      13.52%     8.10%    45.95%
+          Error rate      12.44%     8.10%    45.95%
 
         Undercharges: 1 found, for 2.00
           Whole run     Estimate  Lower   Upper
           Difference        2.40   2.00    4.46
           Ratio             2.38   2.00    4.46
           Conservative             2.00  480.39
-          Error rate       2.71%  2.70%  32.44%
+          Error rate       3.25%  2.70%  32.44%
 
         Overcharges less undercharges
           Whole run   Estimate     Lower     Upper
@@ -1241,14 +1241,14 @@ test "an invoice whose records turn up is like any other" with scenarios {
           Difference       15.60   8.00   35.10
           Ratio            15.48   8.00   35.10
           Conservative             8.00  504.41
-          Error rate      10.82%  5.40%  43.25%
+          Error rate       9.73%  5.40%  43.25%
 
         Undercharges: 1 found, for 2.00
           Whole run     Estimate  Lower   Upper
           Difference        2.40   2.00    4.46
           Ratio             2.38   2.00    4.46
           Conservative             2.00  480.39
-          Error rate       2.71%  2.70%  32.44%
+          Error rate       3.25%  2.70%  32.44%
 
         Overcharges less undercharges
           Whole run   Estimate  Lower  Upper

@@ -137,7 +137,7 @@ fn projected(evaluation: Evaluation, projections: Projections, run_size: Int) ->
 }
 
 fn direction(title: Str, found: Found, projection: Projection, run_size: Int) -> Text {
-  Projection { estimates, cents, likely_invoices, invoices } = projection
+  Projection { estimates, cents, likely_rate, invoices } = projection
   highest_rate = rate(invoices.high, run_size, :up)
   if found.count == 0 {
     return """
@@ -149,8 +149,7 @@ fn direction(title: Str, found: Found, projection: Projection, run_size: Int) ->
 
   var rows = estimate_rows(estimates, at_least: found.cents)
   rows.push(["  Conservative", "", format_cents(cents.low), format_cents(cents.high)])
-  likely_rate = rate(bounds.whole(likely_invoices), run_size, :up)
-  rows.push(["  Error rate", likely_rate, rate(invoices.low, run_size, :down), highest_rate])
+  rows.push(["  Error rate", "{likely_rate}%", rate(invoices.low, run_size, :down), highest_rate])
   "{found_line(title, found)}\n{numeric_table(rows)}"
 }
 

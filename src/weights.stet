@@ -40,6 +40,11 @@ pub fn Weights.project_to_nearest(self, totals: [i128]) -> i128 {
   exact.floor + if exact.remainder.mul_int(2).compare(@denominator) >= 0 { 1 } else { 0 }
 }
 
+pub fn Weights.project_up(self, totals: [i128]) -> i128 {
+  exact = @project(totals)
+  exact.floor + if exact.remainder.is_zero() { 0 } else { 1 }
+}
+
 // Rounds each value down, and gives what's still needed to reach `total` one each to the largest
 // fractions. The earliest wins a tie.
 pub fn round_to_total(values: [Exact], total: i128) -> List<i128> {
