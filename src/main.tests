@@ -114,8 +114,7 @@ test "draw says what's wrong with its input" with scenarios {
 fn fill_in(path: Str, changes: [(Str, Str)] = []) {
   blank = read_file(path) else panic("the sheet was written")
   var filled = "invoice,billed,correct\n"
-  for line in blank.lines()[1..] {
-    cells = line.split(',').list()
+  for cells in csv.rows(blank, ',')[1..] {
     correct = changes.first_where(change => change.0 == cells[0])?.1 else cells[1]
     filled.add("{cells[0]},{cells[1]},{correct}\n")
   }
@@ -1432,5 +1431,15 @@ test "one error in 250 is a rate of exactly 0.40%" with scenarios {
   with_audit(numbered("I", 400, ["50"]), "--size 250 --tolerance 1000", () => {
     fill_in("audit/sheet-1.csv", [(ids_on_sheet(1).cut(' ').0, each("45", "55"))])
     expect report().1.contains("Error rate       0.40%")
+  })
+}
+
+test "losing a large credit doesn't get a bad run accepted" with scenarios {
+  with_audit("C,-20000\n{numbered("I", 1000, ["50"])}", "--size 100 --tolerance 5000", () => {
+    fill_in("audit/sheet-1.csv", [("C", "-30000")])
+    expect report().0 == 1
+
+    fill_in("audit/sheet-1.csv", [("C", "lost")])
+    expect report().0 == 3
   })
 }
