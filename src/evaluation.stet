@@ -93,6 +93,11 @@ pub fn evaluate(plan: Plan, corrections: Corrections) -> Evaluation {
     result.verdict is :reject
   }
 
+  // Nor does losing an invoice's records, unless it's out by more than its size and the allowance.
+  claim if result.verdict is :accept {
+    at_stake(plan.drawn, corrections, plan.allowance) <= plan.terms.tolerance.units
+  }
+
   // A sample never shows that no invoice is wrong.
   claim if plan.drawn.size < plan.bands.sum(band => band.count)
       and result.projections is some(projections) {
@@ -162,6 +167,15 @@ spec fn undercharged(invoices: [Invoice], corrections: Corrections) -> Int {
   invoices.sum(invoice => match counted_amount(invoice, corrections) {
     some(correct) if correct > invoice.amount => correct.units - invoice.amount.units
     else => 0
+  })
+}
+
+// The cents by which these invoices may have been overcharged, leaving out the unchecked ones.
+spec fn at_stake(invoices: [Invoice], corrections: Corrections, allowance: Allowance) -> Int {
+  invoices.sum(invoice => match corrections.get(invoice.id) {
+    some(:amount(correct)) => max(invoice.amount.units - correct.units, 0)
+    some(:lost) => max(invoice.amount.units.abs(), allowance.units)
+    none => 0
   })
 }
 

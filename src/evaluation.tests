@@ -307,17 +307,21 @@ test "a lost zero bill stays unchecked, and doesn't count as correct" {
   expect result.unchecked == [Invoice { id: "N00000", amount: 0 }] and result.lost.size == 2
 }
 
-// Each invoice is overcharged by up to the allowance of 2.55, and the tolerance is a cent too low
-// for those findings.
+// Each invoice is overcharged by up to its size or the allowance, and the tolerance is a cent too
+// low for those findings.
 test "losing records never gets a run accepted that they'd have kept from it" (
   bills: [(i8, u8, Bool); 12],
   is_whole_run: Bool,
 ) {
   run = run_of(bills[..].map(bill => Amount(Money.units(3 * Int(bill.0)))))
-  request = Request { size: if is_whole_run { 12 } else { 8 }, very_large: 10, allowance: 2.55 }
+  allowance: Allowance = each(0, 0.3, 2.55)
+  request = Request { size: if is_whole_run { 12 } else { 8 }, very_large: 10, allowance }
   var audit = plan.draw(run, terms, request)
-  var corrections =
-    checked(audit, invoice => invoice.amount - Money.units(bills[number(invoice)].1))
+  var corrections = checked(audit, invoice => {
+    most = Money(max(invoice.magnitude(), allowance))
+    invoice.amount - (most * Int(bills[number(invoice)].1)).div(255, :up)
+  })
+
   found = evaluate(audit, corrections).projections else panic("all were checked")
   if found.overcharges.cents.high == 0 { return }
   audit.terms.tolerance = Money.units(Int(found.overcharges.cents.high) - 1)
