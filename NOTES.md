@@ -5,12 +5,6 @@ The ticket counts a lost invoice as 0.00, so that it counts against the run. Tha
 every bill. Entering 0 still gives the ticket's figures and verdict in each of these cases.
 - **What should a lost zero bill count as?** At 0.00 it would count as correct though nobody checked
   it, against rule 4. For now it's lost and also unchecked, so the audit waits for it.
-- **May a run be accepted on the assumption that a lost bill below the allowance was 0.00?** A bill
-  of 1.00 may have been owed a credit of 40.00, so that would break rule 10. For now a run is only
-  accepted if it still would be with each such invoice overcharged by the allowance. The figures
-  are the ticket's.
-- **Should a lost credit be an undercharge?** At 0.00 it is one. For now it's among the
-  undercharges, under `(lost)`, and adds to the `Lost:` line's count but not to its amount.
 
 ## Rules that must always hold
 1. The bands' allocations add up to exactly the sample size that I asked for.
@@ -75,6 +69,7 @@ every bill. Entering 0 still gives the ticket's figures and verdict in each of t
   lose the spaces around them, and all but its four amounts are marked for a spreadsheet as ids are.
 - `causes` and `errors` write no file, and refuse any audit that `report` would. `errors` also
   refuses any run that `extend` would.
+- A lost credit is among the undercharges, under `(lost)`, and adds to the `Lost:` line's count.
 - If lost bills below the allowance are all that keeps a run from being accepted, the report says
   so, and suggests no size.
 - An audit or a sheet is never overwritten. An interrupted command may leave a sheet that the plan

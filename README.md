@@ -89,7 +89,7 @@ its draw.
 | Sample more | The tolerance lies between them | 3 |
 | Finish checking | Some invoices are unchecked, and the others don't reject the run | 4 |
 
-A [lost bill below the allowance](#lost-invoices) can hold back an acceptance.
+If any invoice is lost, the verdict uses the [cautious bound](#lost-invoices) as its upper bound.
 
 Whatever the verdict, `causes` and `errors` exit with 0, or with 4 while an invoice is unchecked.
 Any command exits with 2 if it can't do its job.
@@ -117,10 +117,15 @@ the estimate. So leave the cell blank while you're still looking.
 For some bills, 0.00 isn't the cautious guess:
 - **A lost zero bill** would count as correct, so it stays unchecked, and the audit waits for it.
 - **A lost credit** counts as an undercharge, and adds nothing to the amount on the `Lost:` line.
-- **A lost bill below the allowance,** which includes any credit, may have been overcharged by more
-  than it billed. So a run is only accepted if it still would be with each of those overcharged by
-  the allowance. If that's all that stops it, the report says so, and the verdict is to sample more,
-  or to finish checking if the whole run was drawn.
+
+A lost credit, or a lost bill below the allowance, may have been overcharged by more than the
+figures count. So a run is only accepted if the *cautious bound* is within the tolerance. That's the
+conservative upper bound with each lost invoice overcharged by its size without the sign, or by the
+allowance if that's more. It's never below the ordinary one. **A lost invoice's overcharge that's
+above both its size and the allowance can still hide,** and get a bad run accepted.
+
+If the cautious bound is all that stops an acceptance, the verdict is to sample more, or to finish
+checking if the whole run was drawn.
 
 ## The method
 
@@ -167,8 +172,7 @@ Proved:
   bounds, the run isn't accepted, and `report` doesn't exit with 0. An invoice is unchecked if
   nothing is entered for it, or if it's a lost zero bill.
 - **Lost invoices.** A lost invoice is never on the list of errors, and never counts as correct. The
-  totals found take its correct amount to be 0.00. That makes a lost credit an undercharge, so
-  **losing a large credit's records can hide an overcharge,** and get a bad run accepted.
+  totals found take its correct amount to be 0.00.
 - **No errors found.** Unless the whole run was drawn, the upper bounds allow for at least one
   overcharged invoice and one undercharged. That the report rounds those rates up, and so never
   shows 0%, is only tested.
@@ -194,7 +198,7 @@ Only tested:
 - That a lost invoice gives the estimates and bounds that 0.00 would, its `Lost:` line and `(lost)`
   row, and that an audit with none has the answers that it had.
 - That a run that's accepted with lost invoices would also be accepted with their true amounts, if
-  none was overcharged by more than the allowance.
+  none was overcharged by more than both its size and the allowance.
 - That nothing in the `cause` column changes a sample or a report.
 - Which splits are refused, and each cause's counts, estimate, bounds and place in the table
   (against a plain model, and the report with the other causes taken out).

@@ -41,10 +41,10 @@ fn amounts(stratum: Stratum, direction: Measure, allowance: Allowance) -> Eviden
   of_errors(stratum, errors, allowance)
 }
 
-// The evidence on overcharges, if each lost invoice was overcharged by at least the allowance.
-pub fn gather_worst_case(strata: [Stratum], allowance: Allowance) -> List<Evidence> {
+// The evidence on overcharges, if each lost invoice was overcharged by as much as it may have been.
+pub fn gather_cautious(strata: [Stratum], allowance: Allowance) -> List<Evidence> {
   strata.map(stratum => {
-    errors = stratum.checks.map(check => check.worst_overcharge(allowance))
+    errors = stratum.checks.map(check => check.cautious_overcharge(allowance))
     of_errors(stratum, errors.filter(cents => cents > 0), allowance)
   })
 }

@@ -51,8 +51,8 @@ pub data Projection { estimates: Estimates, cents: Range, likely_rate: Percent, 
 
 pub data Projections { overcharges: Projection, undercharges: Projection, net: Estimates }
 
-// `worst_case` is the upper bound on overcharges, in cents, if each lost invoice was overcharged by
-// at least the allowance.
+// `cautious_bound` is the upper bound on overcharges, in cents, if each lost invoice was
+// overcharged by its size, or by the allowance if that's more.
 pub data Evaluation {
   strata: List<Stratum>,
   tail: Tail,
@@ -61,7 +61,7 @@ pub data Evaluation {
   overcharges: Found,
   undercharges: Found,
   projections: Projections?,
-  worst_case: i128,
+  cautious_bound: i128,
   verdict: Verdict,
 }
 
@@ -71,9 +71,9 @@ pub fn evaluate(plan: Plan, corrections: Corrections) -> Evaluation {
     == plan.drawn.all(invoice => counted_amount(invoice, corrections) is not none)
   claim match result.projections {
     some(projections) => {
-      (result.verdict is :accept) == (result.worst_case <= plan.terms.tolerance.units)
-        and result.worst_case >= projections.overcharges.cents.high
-        and (result.worst_case == projections.overcharges.cents.high
+      (result.verdict is :accept) == (result.cautious_bound <= plan.terms.tolerance.units)
+        and result.cautious_bound >= projections.overcharges.cents.high
+        and (result.cautious_bound == projections.overcharges.cents.high
           or lost_among(plan.drawn, corrections).any(invoice => invoice.amount < plan.allowance))
     }
     none => result.verdict is :finish_checking | :reject
@@ -131,13 +131,13 @@ pub fn evaluate(plan: Plan, corrections: Corrections) -> Evaluation {
     none
   }
 
-  worst_case = if lost.any(invoice => invoice.amount < plan.allowance) {
-    max(over_cents.high, bounds.range(bounds.gather_worst_case(strata, plan.allowance), tail).high)
+  cautious_bound = if lost.any(invoice => invoice.amount < plan.allowance) {
+    max(over_cents.high, bounds.range(bounds.gather_cautious(strata, plan.allowance), tail).high)
   } else {
     over_cents.high
   }
 
-  possible = Range { low: over_cents.low, high: worst_case }
+  possible = Range { low: over_cents.low, high: cautious_bound }
   decision = verdict.decide(possible, plan.terms.tolerance, unchecked.is_empty())
 
   // Once the whole run is drawn, only the lost records can settle it.
@@ -150,7 +150,7 @@ pub fn evaluate(plan: Plan, corrections: Corrections) -> Evaluation {
     overcharges: found(over, over_cents),
     undercharges: found(under, under_cents),
     projections,
-    worst_case,
+    cautious_bound,
     verdict: if needs_records { :finish_checking } else { decision },
   }
 }

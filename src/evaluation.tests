@@ -337,8 +337,10 @@ test "a lost bill needs room in the tolerance for itself or the allowance, which
     (1, 0.99, :reject),
     (1, 39.99, :finish_checking),
     (1, 40, :accept),
-    (-90, 39.99, :finish_checking),
-    (-90, 40, :accept),
+    (-1, 39.99, :finish_checking),
+    (-1, 40, :accept),
+    (-90, 89.99, :finish_checking),
+    (-90, 90, :accept),
     (90, 89.99, :reject),
     (90, 90, :accept),
   )

@@ -197,7 +197,7 @@ fn describe_verdict(plan: Plan, evaluation: Evaluation) -> Text {
     (:reject, _) => "Overcharges are at least {low}, which is above {tolerance}."
     (:accept, some(all)) => "Overcharges are at most {format_cents(all.overcharges.cents.high)}, which is within {tolerance}."
     (_, some(all)) if all.overcharges.cents.high <= plan.terms.tolerance.units => "A lost invoice may have been overcharged by the whole allowance, even if its bill was less.\n"
-      + "Overcharges could then be {format_cents(evaluation.worst_case)}, which is above {tolerance}."
+      + "Overcharges could then be {format_cents(evaluation.cautious_bound)}, which is above {tolerance}."
     (:sample_more, some(all)) => "Overcharges are between {low} and {format_cents(all.overcharges.cents.high)}, so they could be on either side of {tolerance}.\n"
       + "If the errors go on at this rate, extending the sample to {forecast.size_to_decide(plan, evaluation).with_commas()} should decide it."
     else =>

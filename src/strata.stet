@@ -19,9 +19,10 @@ pub fn Check.error(self, measure: Measure) -> Int {
   }
 }
 
-// A lost invoice may have been overcharged by the whole allowance, even if its bill was less.
-pub fn Check.worst_overcharge(self, allowance: Allowance) -> Size {
-  max(@error(:overcharge), if @is_lost { allowance.units } else { 0 })
+// A lost invoice may have been overcharged by its own size, or by the allowance if that's more.
+pub fn Check.cautious_overcharge(self, allowance: Allowance) -> Size {
+  hidden = if @is_lost { max(@invoice.magnitude(), allowance).units } else { 0 }
+  max(@error(:overcharge), hidden)
 }
 
 pub spec fn overcharges_in(checks: [Check]) -> Int {

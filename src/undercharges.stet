@@ -14,8 +14,8 @@ pub proof fn undercharges_are_ignored(plan: Plan, one: Corrections, other: Corre
   prove every home in 0..plan.bands.size {
     overcharges_of(checks_in(plan, home, plan.drawn, one))
         == overcharges_of(checks_in(plan, home, plan.drawn, other))
-      and worst_of(checks_in(plan, home, plan.drawn, one), plan.allowance)
-        == worst_of(checks_in(plan, home, plan.drawn, other), plan.allowance)
+      and cautious_of(checks_in(plan, home, plan.drawn, one), plan.allowance)
+        == cautious_of(checks_in(plan, home, plan.drawn, other), plan.allowance)
   } by {
     same_overcharges(plan, home, plan.drawn, one, other)
   }
@@ -59,8 +59,8 @@ spec fn overcharges_of(checks: [Check]) -> [Size] {
   checks.map(check => Size(check.error(:overcharge)))
 }
 
-spec fn worst_of(checks: [Check], allowance: Allowance) -> [Size] {
-  checks.map(check => check.worst_overcharge(allowance))
+spec fn cautious_of(checks: [Check], allowance: Allowance) -> [Size] {
+  checks.map(check => check.cautious_overcharge(allowance))
 }
 
 proof fn same_overcharges(
@@ -74,8 +74,8 @@ proof fn same_overcharges(
 
   claim overcharges_of(checks_in(plan, home, invoices, one))
     == overcharges_of(checks_in(plan, home, invoices, other))
-  claim worst_of(checks_in(plan, home, invoices, one), plan.allowance)
-    == worst_of(checks_in(plan, home, invoices, other), plan.allowance)
+  claim cautious_of(checks_in(plan, home, invoices, one), plan.allowance)
+    == cautious_of(checks_in(plan, home, invoices, other), plan.allowance)
 }
 
 proof fn same_evidence(one: [Stratum], other: [Stratum], allowance: Allowance) {
@@ -84,7 +84,7 @@ proof fn same_evidence(one: [Stratum], other: [Stratum], allowance: Allowance) {
     one[at].band == other[at].band
       and one[at].drawn == other[at].drawn
       and overcharges_of(one[at].checks) == overcharges_of(other[at].checks)
-      and worst_of(one[at].checks, allowance) == worst_of(other[at].checks, allowance)
+      and cautious_of(one[at].checks, allowance) == cautious_of(other[at].checks, allowance)
   }
 
   claim if bounds.gather(one, :overcharge, allowance) returns a
@@ -92,8 +92,8 @@ proof fn same_evidence(one: [Stratum], other: [Stratum], allowance: Allowance) {
     a == b
   }
 
-  claim if bounds.gather_worst_case(one, allowance) returns a
-      and bounds.gather_worst_case(other, allowance) returns b {
+  claim if bounds.gather_cautious(one, allowance) returns a
+      and bounds.gather_cautious(other, allowance) returns b {
     a == b
   }
 }
