@@ -1443,3 +1443,67 @@ test "losing a large credit doesn't get a bad run accepted" with scenarios {
     expect report().0 == 3
   })
 }
+
+test "a whole run with a lost invoice isn't said to be checked, or free of overcharges"
+    with scenarios {
+  with_audit("A,50\nB,50\nC,-10\n", "--size 3 --tolerance 100", () => {
+    fill_in("audit/sheet-1.csv", [("C", "lost")])
+    expect run_command("report audit") == CommandResult {
+      stdout: """
+        Sample:     3 of 3 invoices, from seed 1, in 1 round
+        Very large: 36.67 or more
+        Allowance:  10.00 of error on any invoice, however small
+        Tolerance:  100.00 of overcharges, at 95% confidence
+
+        Band         From     To  Invoices   Total  Drawn
+        1           10.00  10.00         1   10.00      1
+        very large  50.00  50.00         2  100.00      2
+        all                              3  110.00      3
+
+        Lost: 1 invoice, counted as overcharged by 0.00
+
+        Every invoice in the run was drawn, but 1 couldn't be checked.
+
+        Overcharges: none found
+        Undercharges: 1 found, for 10.00
+
+        Verdict: ACCEPT
+        A lost invoice may have been overcharged by its own size, or by the allowance if that's more.
+        Overcharges are at most 10.00, which is within the tolerance of 100.00.
+
+        """,
+    }
+  })
+}
+
+test "a whole run that a lost invoice holds back is between the bounds" with scenarios {
+  with_audit("A,50\nB,50\nC,-10\n", "--size 3 --tolerance 5", () => {
+    fill_in("audit/sheet-1.csv", [("C", "lost")])
+    expect run_command("report audit") == CommandResult {
+      exit_code: 4,
+      stdout: """
+        Sample:     3 of 3 invoices, from seed 1, in 1 round
+        Very large: 36.67 or more
+        Allowance:  10.00 of error on any invoice, however small
+        Tolerance:  5.00 of overcharges, at 95% confidence
+
+        Band         From     To  Invoices   Total  Drawn
+        1           10.00  10.00         1   10.00      1
+        very large  50.00  50.00         2  100.00      2
+        all                              3  110.00      3
+
+        Lost: 1 invoice, counted as overcharged by 0.00
+
+        Every invoice in the run was drawn, but 1 couldn't be checked.
+
+        Overcharges: none found
+        Undercharges: 1 found, for 10.00
+
+        Verdict: FINISH CHECKING
+        A lost invoice may have been overcharged by its own size, or by the allowance if that's more.
+        Overcharges are between 0.00 and 10.00, so they could be on either side of the tolerance of 5.00.
+
+        """,
+    }
+  })
+}
