@@ -1,3 +1,4 @@
+import ./bands { Allowance }
 import ./evaluation { Corrections, Entry }
 import ./money { Amount, Money }
 import ./plan { Request, Terms }
@@ -72,4 +73,57 @@ test "the estimated error rate is the bands' weighted rate, rounded up once" (
   text = describe_evaluation(audit, evaluation.evaluate(audit, corrections))
   rows = text.lines().filter(line => line.contains("Error rate"))
   expect rows.map(row => Text(row.words().list()[2])) == expected
+}
+
+// A bill is overcharged by `share` 255ths of its size or the allowance, whichever is more.
+data Bill { cents: i8, share: u8, is_lost: Bool }
+
+fn upper_bound(audit: Plan, corrections: Corrections) -> i128 {
+  evaluation.evaluate(audit, corrections).projections?.overcharges.cents.high
+    else panic("none is unchecked")
+}
+
+test "the report never claims more than the lost invoices' records could bear out" (
+  bills: [Bill; 12],
+  is_whole_run: Bool,
+) {
+  allowance: Allowance = each(0, 0.3, 2.55)
+  run = run_of(bills[..].map(bill => Amount(Money.units(3 * Int(bill.cents) + 1))))
+  request = Request {
+    size: if is_whole_run { 12 } else { 8 },
+    very_large: 10,
+    allowance,
+    band_limit: 2,
+  }
+
+  var audit = plan.draw(run, terms, request)
+  var entered: Corrections = Map(), truth: Corrections = Map(), worst: Corrections = Map()
+  for at, invoice in run.invoices {
+    most = Money(max(invoice.magnitude(), allowance))
+    found = Entry.amount(invoice.amount - (most * Int(bills[at].share)).div(255, :up))
+    truth[invoice.id] = found
+    entered[invoice.id] = if bills[at].is_lost { :lost } else { found }
+    worst[invoice.id] = if bills[at].is_lost { :amount(invoice.amount - most) } else { found }
+  }
+
+  bound = upper_bound(audit, worst)
+  expect bound >= upper_bound(audit, truth)
+
+  // The tolerance is either just enough, or as low as it can be without rejecting the run.
+  low = evaluation.evaluate(audit, entered).overcharges.run_at_least
+  tolerance = each(bound, low)
+  audit.terms.tolerance = Money.units(Int(tolerance))
+  text = describe_evaluation(audit, evaluation.evaluate(audit, entered))
+  expect text.contains(
+    if tolerance == bound {
+      "Overcharges are at most {format_cents(bound)},"
+    } else {
+      "Overcharges are between {format_cents(low)} and {format_cents(bound)},"
+    }
+  )
+
+  lost = audit.drawn.count(invoice => entered.get(invoice.id) is some(:lost))
+  expect text.contains("may have been overcharged") == (bound > upper_bound(audit, entered))
+  expect text.contains("was checked") == (is_whole_run and lost == 0)
+  expect text.contains("but {lost} couldn't be checked") == (is_whole_run and lost > 0)
 }
