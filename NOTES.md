@@ -27,6 +27,8 @@ every bill. Entering 0 still gives the ticket's figures and verdict in each of t
 14. A lost invoice is never on the list to refund.
 15. An audit with no lost invoices gives the same answers as before invoices could be lost, apart
     from the estimated error rate.
+16. The verdict's "at most" is never below what the lost invoices' true amounts would give, unless
+    one's overcharge exceeds both its size and the allowance.
 
 ## Other rules
 - An amount, in a file or an option, has a point and no separators, at most two decimal places and
@@ -70,14 +72,14 @@ every bill. Entering 0 still gives the ticket's figures and verdict in each of t
 - `causes` and `errors` write no file, and refuse any audit that `report` would. `errors` also
   refuses any run that `extend` would.
 - A lost credit is among the undercharges, under `(lost)`, and adds to the `Lost:` line's count.
-- If lost bills below the allowance are all that keeps a run from being accepted, the report says
-  so, and suggests no size.
+- If lost invoices are all that keeps a run from being accepted, the report suggests no size.
+- If the whole run was drawn and some are lost, the report says how many couldn't be checked.
 - An audit or a sheet is never overwritten. An interrupted command may leave a sheet that the plan
   doesn't count yet. While it's untouched, the same command reuses it, even if it's from before
   sheets had a `cause` column, and one that would draw differently is refused. Once it has amounts
   or `lost`, a report is refused until the plan counts it.
 - A bound that the sample can't give is shown as n/a. If no error of a kind is found, only its upper
-  bounds are shown. If the whole run is checked, only the totals found are.
+  bounds are shown. If the whole run is drawn, only the totals found are.
 - A lower bound on overcharges or undercharges isn't shown below what was found, unless the
   estimate itself is. Error rates are rounded up, apart from their lower bounds.
 - The estimated error rate is the bands' rates, weighted by their counts of invoices, and rounded

@@ -124,8 +124,9 @@ conservative upper bound with each lost invoice overcharged by its size without 
 allowance if that's more. It's never below the ordinary one. **A lost invoice's overcharge that's
 above both its size and the allowance can still hide,** and get a bad run accepted.
 
-If the cautious bound is all that stops an acceptance, the verdict is to sample more, or to finish
-checking if the whole run was drawn.
+Under the verdict, "at most" and "between" quote the cautious bound, after a line that explains it
+if it's above the ordinary one. If it's all that stops an acceptance, the verdict is to sample more,
+or to finish checking if the whole run was drawn.
 
 ## The method
 

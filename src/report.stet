@@ -105,8 +105,14 @@ fn unfinished(evaluation: Evaluation) -> Text {
 }
 
 fn whole_run(evaluation: Evaluation) -> Text {
+  summary: Text = if evaluation.lost.is_empty() {
+    "Every invoice in the run was checked, so there's nothing to estimate."
+  } else {
+    "Every invoice in the run was drawn, but {evaluation.lost.size.with_commas()} couldn't be checked."
+  }
+
   """
-    Every invoice in the run was checked, so there's nothing to estimate.
+    {summary}
 
     {found_line("Overcharges", evaluation.overcharges)}
     {found_line("Undercharges", evaluation.undercharges)}
@@ -193,18 +199,28 @@ fn percent(invoices: i128, run_size: Int, rounding: Round) -> Percent {
 fn describe_verdict(plan: Plan, evaluation: Evaluation) -> Text {
   tolerance = "the tolerance of {money.format(plan.terms.tolerance)}"
   low = format_cents(evaluation.overcharges.run_at_least)
+  high = format_cents(evaluation.cautious_bound)
+  caution = caution_line(evaluation)
+  between = "{caution}Overcharges are between {low} and {high}, so they could be on either side of {tolerance}."
   reason = match (evaluation.verdict, evaluation.projections) {
     (:reject, _) => "Overcharges are at least {low}, which is above {tolerance}."
-    (:accept, some(all)) => "Overcharges are at most {format_cents(all.overcharges.cents.high)}, which is within {tolerance}."
-    (_, some(all)) if all.overcharges.cents.high <= plan.terms.tolerance.units => "A lost invoice may have been overcharged by the whole allowance, even if its bill was less.\n"
-      + "Overcharges could then be {format_cents(evaluation.cautious_bound)}, which is above {tolerance}."
-    (:sample_more, some(all)) => "Overcharges are between {low} and {format_cents(all.overcharges.cents.high)}, so they could be on either side of {tolerance}.\n"
-      + "If the errors go on at this rate, extending the sample to {forecast.size_to_decide(plan, evaluation).with_commas()} should decide it."
-    else =>
+    (_, none) =>
       "No correct amount has been entered for {evaluation.unchecked.size.with_noun("invoice")}."
+    (:accept, _) => "{caution}Overcharges are at most {high}, which is within {tolerance}."
+    (:sample_more, some(all)) if all.overcharges.cents.high > plan.terms.tolerance.units =>
+      "{between}\n"
+        + "If the errors go on at this rate, extending the sample to {forecast.size_to_decide(plan, evaluation).with_commas()} should decide it."
+    else => between
   }
 
   "Verdict: {evaluation.verdict.label}\n{reason}"
+}
+
+// Explains a cautious bound that's above the conservative one in the figures.
+fn caution_line(evaluation: Evaluation) -> Text {
+  all = evaluation.projections else return ""
+  if evaluation.cautious_bound == all.overcharges.cents.high { return "" }
+  "A lost invoice may have been overcharged by its own size, or by the allowance if that's more.\n"
 }
 
 // What `causes` prints.

@@ -29,8 +29,8 @@ test "the report says when only lost small bills keep a run from being accepted"
   lost = Map.of(audit.drawn, invoice => (invoice.id, Entry.lost))
   expect describe_verdict(audit, evaluation.evaluate(audit, lost)) == """
     Verdict: SAMPLE MORE
-    A lost invoice may have been overcharged by the whole allowance, even if its bill was less.
-    Overcharges could then be 4,000.00, which is above the tolerance of 3,700.00.
+    A lost invoice may have been overcharged by its own size, or by the allowance if that's more.
+    Overcharges are between 47.95 and 4,000.00, so they could be on either side of the tolerance of 3,700.00.
     """
 }
 
