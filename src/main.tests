@@ -1507,3 +1507,75 @@ test "a whole run that a lost invoice holds back is between the bounds" with sce
     }
   })
 }
+
+// Draws 100 from 900 bills of 50.00 and 100 zero bills, and loses these.
+fn with_lost_zero_bills(ids: [Str], scene: fn()) {
+  run_rows = numbered("I", 900, ["50"]) + numbered("Z", 100, ["0"])
+  with_audit(run_rows, "--size 100 --tolerance 3000", () => {
+    fill_in("audit/sheet-1.csv", ids.map(id => (id, "lost")))
+    scene()
+  })
+}
+
+test "a lost zero bill counts as overcharged by 0.01, and isn't waited for" with scenarios {
+  with_lost_zero_bills(["Z00087"], () => {
+    expect run_command("report audit") == CommandResult {
+      stdout: """
+        Sample:     100 of 1,000 invoices, from seed 1, in 1 round
+        Very large: 450.00 or more
+        Allowance:  50.00 of error on any invoice, however small
+        Tolerance:  3,000.00 of overcharges, at 95% confidence
+
+        Band  From     To  Invoices      Total  Drawn
+        1     0.00  50.00     1,000  45,000.00    100
+        all                   1,000  45,000.00    100
+
+        Lost: 1 invoice, counted as overcharged by 0.01
+
+        Overcharges: 1 found, for 0.01
+          Whole run     Estimate  Lower     Upper
+          Difference        0.10   0.01      0.29
+          Ratio             0.10   0.01      0.29
+          Conservative             0.01  1,844.63
+          Error rate       1.00%  0.10%     5.60%
+
+        Undercharges: none found, which doesn't show that there are none
+          They could affect up to 3.70% of invoices, and come to as much as 1,844.44.
+
+        Overcharges less undercharges
+          Whole run   Estimate  Lower  Upper
+          Difference      0.10  -0.09   0.29
+          Ratio           0.10  -0.09   0.29
+
+        Bounds are two-sided, at 95% confidence. The difference and ratio bounds are too narrow
+        when errors are few, so the verdict uses the conservative ones. Those assume that no unseen
+        error is larger than the allowance, or its band's largest invoice or error if that's more.
+
+        Verdict: ACCEPT
+        A lost invoice may have been overcharged by its own size, or by the allowance if that's more.
+        Overcharges are at most 2,785.83, which is within the tolerance of 3,000.00.
+
+        """,
+    }
+
+    expect run_command("causes audit") == CommandResult {
+      stdout: """
+        Sample:     100 of 1,000 invoices, from seed 1, in 1 round
+
+        Overcharges: 1 found, for 0.01
+          Cause   Found  Amount  Invoices  Estimate  Lower     Upper
+          (lost)      1    0.01        10      0.10   0.01  1,844.63
+          all         1    0.01        10      0.10   0.01  1,844.63
+
+        Undercharges: none found, which doesn't show that there are none
+          They could affect up to 3.70% of invoices, and come to as much as 1,844.44.
+
+        """,
+    }
+
+    expect run_command("errors run.csv audit") == CommandResult {
+      stdout: "\u{feff}invoice,billed,correct,overcharged,undercharged,cause\n",
+      stderr: "billing-audit: 1 invoice lost, and not listed\n",
+    }
+  })
+}
