@@ -69,6 +69,10 @@ pub fn evaluate(plan: Plan, corrections: Corrections) -> Evaluation {
   // An unchecked invoice never counts as correct.
   claim (result.projections is not none)
     == plan.drawn.all(invoice => counted_amount(invoice, corrections) is not none)
+
+  // The audit only ever waits for a blank, whatever was billed and whatever is lost.
+  claim (result.projections is none) == plan.drawn.any(invoice => not corrections.has(invoice.id))
+
   claim match result.projections {
     some(projections) => {
       (result.verdict is :accept) == (result.cautious_bound <= plan.terms.tolerance.units)

@@ -75,7 +75,7 @@ test "the estimated error rate is the bands' weighted rate, rounded up once" (
   expect rows.map(row => Text(row.words().list()[2])) == expected
 }
 
-// A bill is overcharged by `share` 255ths of its size or the allowance, whichever is more.
+// A bill is overcharged by `share` 255ths of its size, the allowance or a cent, whichever is most.
 data Bill { cents: i8, share: u8, is_lost: Bool }
 
 fn upper_bound(audit: Plan, corrections: Corrections) -> i128 {
@@ -88,7 +88,7 @@ test "the report never claims more than the lost invoices' records could bear ou
   is_whole_run: Bool,
 ) {
   allowance: Allowance = each(0, 0.3, 2.55)
-  run = run_of(bills[..].map(bill => Amount(Money.units(3 * Int(bill.cents) + 1))))
+  run = run_of(bills[..].map(bill => Amount(Money.units(3 * Int(bill.cents)))))
   request = Request {
     size: if is_whole_run { 12 } else { 8 },
     very_large: 10,
@@ -99,7 +99,7 @@ test "the report never claims more than the lost invoices' records could bear ou
   var audit = plan.draw(run, terms, request)
   var entered: Corrections = Map(), truth: Corrections = Map(), worst: Corrections = Map()
   for at, invoice in run.invoices {
-    most = Money(max(invoice.magnitude(), allowance))
+    most = max(Money(max(invoice.magnitude(), allowance)), 0.01)
     found = Entry.amount(invoice.amount - (most * Int(bills[at].share)).div(255, :up))
     truth[invoice.id] = found
     entered[invoice.id] = if bills[at].is_lost { :lost } else { found }
