@@ -1,16 +1,13 @@
 # Notes
 
 ## Open questions about the spec
-The ticket counts a lost invoice as 0.00, so that it counts against the run. That doesn't work for
-every bill. Entering 0 still gives the ticket's figures and verdict in each of these cases.
-- **What should a lost zero bill count as?** At 0.00 it would count as correct though nobody checked
-  it, against rule 4. For now it's lost and also unchecked, so the audit waits for it.
+None.
 
 ## Rules that must always hold
 1. The bands' allocations add up to exactly the sample size that I asked for.
 2. No invoice is drawn twice, even when I sample more.
 3. Every very large invoice is in the sample.
-4. An unchecked invoice never counts as correct.
+4. An unchecked or lost invoice never counts as correct.
 5. Finding no errors never tells me that the error rate is zero.
 6. Undercharges never hide overcharges.
 7. The same invoices, options and seed always give the same sample.

@@ -115,7 +115,7 @@ rejected.** If 30 of a band's 90,000 invoices are drawn, one lost bill of 50.00 
 the estimate. So leave the cell blank while you're still looking.
 
 For some bills, 0.00 isn't the cautious guess:
-- **A lost zero bill** would count as correct, so it stays unchecked, and the audit waits for it.
+- **A lost zero bill** would count as correct, so it counts as overcharged by 0.01 in every figure.
 - **A lost credit** counts as an undercharge, and adds nothing to the amount on the `Lost:` line.
 
 A lost credit, or a lost bill below the allowance, may have been overcharged by more than the
@@ -171,9 +171,10 @@ Proved:
   amount. Any other well-formed row is taken. Reading an id or an amount from a cell is only tested.
 - **Unchecked invoices.** While a drawn invoice is unchecked, the report has no estimates or upper
   bounds, the run isn't accepted, and `report` doesn't exit with 0. An invoice is unchecked if
-  nothing is entered for it, or if it's a lost zero bill.
+  nothing is entered for it.
 - **Lost invoices.** A lost invoice is never on the list of errors, and never counts as correct. The
-  totals found take its correct amount to be 0.00.
+  totals found take its correct amount to be 0.00, or -0.01 for a zero bill. It never holds back the
+  estimates.
 - **No errors found.** Unless the whole run was drawn, the upper bounds allow for at least one
   overcharged invoice and one undercharged. That the report rounds those rates up, and so never
   shows 0%, is only tested.
@@ -196,8 +197,8 @@ Proved:
   `causes` writes a file.
 
 Only tested:
-- That a lost invoice gives the estimates and bounds that 0.00 would, its `Lost:` line and `(lost)`
-  row, and that an audit with none has the answers that it had.
+- That a lost invoice gives the estimates and bounds that its assumed amount would, its `Lost:` line
+  and `(lost)` row, and that an audit with none has the answers that it had.
 - That a run that's accepted with lost invoices would also be accepted with their true amounts, if
   none was overcharged by more than both its size and the allowance.
 - That nothing in the `cause` column changes a sample or a report.

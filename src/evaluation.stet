@@ -20,8 +20,10 @@ pub type Corrections = Map<Text, Entry>
 // The amount that the figures take to be correct, or none if the invoice is unchecked.
 pub fn counted_amount(invoice: Invoice, corrections: Corrections) -> Amount? {
   spec entry = corrections.get(invoice.id)
-  claim (result is none) == (entry is none or (entry == :lost and invoice.amount == 0))
-  claim if result is some(amount) { entry == :amount(amount) or (entry == :lost and amount == 0) }
+  claim (result is none) == (entry is none)
+  claim if entry is some(:amount(correct)) { result == correct }
+  claim if entry == :lost and invoice.amount != 0 { result == 0 }
+  claim if entry == :lost and invoice.amount == 0 { result == -0.01 }
 
   // An invoice only counts as correct if someone entered the amount that it was billed.
   claim if result == invoice.amount { entry == :amount(invoice.amount) }
@@ -29,7 +31,7 @@ pub fn counted_amount(invoice: Invoice, corrections: Corrections) -> Amount? {
   match try corrections.get(invoice.id) {
     :amount(correct) => correct
     // At 0.00, a zero bill would count as correct, though nobody has checked it.
-    :lost => if invoice.amount == 0 { none } else { 0 }
+    :lost => if invoice.amount == 0 { -0.01 } else { 0 }
   }
 }
 

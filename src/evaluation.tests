@@ -300,11 +300,12 @@ test "a lost bill or credit gives the figures that 0.00 would" (errors: [i16?; 8
   expect one.projections == other.projections
 }
 
-test "a lost zero bill stays unchecked, and doesn't count as correct" {
-  audit = plan.draw(run_of([0, 10]), terms, Request { size: 2 })
+test "a lost zero bill doesn't count as correct, even with no allowance" {
+  (tolerance, expected): (Money, Verdict) = each((0, :reject), (0.01, :accept))
+  audit = plan.draw(run_of([0]), Terms { ..terms, tolerance }, Request { size: 1, allowance: 0 })
   result = evaluate(audit, Map.of(audit.drawn, invoice => (invoice.id, Entry.lost)))
-  expect result.verdict == :finish_checking and result.projections is none
-  expect result.unchecked == [Invoice { id: "N00000", amount: 0 }] and result.lost.size == 2
+  expect result.overcharges == Found { count: 1, cents: 1, run_at_least: 1 }
+  expect result.unchecked.is_empty() and result.cautious_bound == 1 and result.verdict == expected
 }
 
 // Each invoice is overcharged by up to its size or the allowance, and the tolerance is a cent too

@@ -1324,28 +1324,23 @@ test "causes puts a lost invoice under (lost), and ignores its bad split" with s
   })
 }
 
-test "a lost credit hides no overcharge, and a lost zero bill is still waited for" with scenarios {
+test "a lost credit hides no overcharge, and a lost zero bill adds a cent" with scenarios {
   with_tool(() => {
     write_file("run.csv", "invoice,amount\nA,50\nB,-30\nC,0\n")
     _ = run_command("draw run.csv audit --size 3 --seed 1 --tolerance 1000")
     write_file("audit/sheet-1.csv", "invoice,billed,correct\nA,50,lost\nB,-30,lost\nC,0,lost\n")
     (code, text) = report()
-    expect code == 4 and text.starts_with("Lost: 3 invoices, counted as overcharged by 50.00\n")
+    expect code == 0 and text.starts_with("Lost: 3 invoices, counted as overcharged by 50.01\n")
     expect run_command("causes audit") == CommandResult {
-      exit_code: 4,
       stdout: """
         Sample:     3 of 3 invoices, from seed 1, in 1 round
 
-        Unchecked: C
-        There are no estimates or upper bounds until every drawn invoice is checked.
-        A lost zero bill stays unchecked, since at 0.00 it would count as correct.
-
-        Overcharges so far: 1 found, for 50.00
+        Overcharges: 2 found, for 50.01
           Cause   Found  Amount
-          (lost)      1   50.00
-          all         1   50.00
+          (lost)      2   50.01
+          all         2   50.01
 
-        Undercharges so far: 1 found, for 30.00
+        Undercharges: 1 found, for 30.00
           Cause   Found  Amount
           (lost)      1   30.00
           all         1   30.00
@@ -1354,13 +1349,8 @@ test "a lost credit hides no overcharge, and a lost zero bill is still waited fo
     }
 
     expect run_command("errors run.csv audit") == CommandResult {
-      exit_code: 4,
       stdout: "\u{feff}invoice,billed,correct,overcharged,undercharged,cause\n",
-      stderr: """
-        billing-audit: 3 invoices lost, and not listed
-        billing-audit: 1 invoice unchecked, so more may be wrong
-
-        """,
+      stderr: "billing-audit: 3 invoices lost, and not listed\n",
     }
   })
 }

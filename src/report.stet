@@ -63,14 +63,18 @@ pub fn describe_evaluation(plan: Plan, evaluation: Evaluation) -> Text {
     some(projections) => projected(evaluation, projections, plan.invoice_count())
   }
 
-  "{describe_plan(plan)}\n{lost_paragraph(evaluation.lost)}{findings}\n{describe_verdict(plan, evaluation)}\n"
+  "{describe_plan(plan)}\n{lost_paragraph(evaluation)}{findings}\n{describe_verdict(plan, evaluation)}\n"
 }
 
-fn lost_paragraph(lost: [Invoice]) -> Text {
+fn lost_paragraph(evaluation: Evaluation) -> Text {
+  lost = evaluation.lost
   if lost.is_empty() { return "" }
 
   // A lost credit is an undercharge, which mustn't be netted against the rest.
-  cents = lost.sum(invoice => i128(max(invoice.amount.units, 0)))
+  cents = evaluation.strata.sum(stratum => {
+    stratum.checks.sum(check => i128(if check.is_lost { check.error(:overcharge) } else { 0 }))
+  })
+
   "Lost: {lost.size.with_noun("invoice")}, counted as overcharged by {format_cents(cents)}\n\n"
 }
 
@@ -82,15 +86,9 @@ fn found_line(title: Str, found: Found) -> Text {
 fn unchecked_lines(evaluation: Evaluation) -> Text {
   ids = evaluation.unchecked.map(invoice => printf.replace_control_chars(invoice.id)).sorted()
   rest = if ids.size > 10 { " and {(ids.size - 10).with_commas()} more" } else { "" }
-  note = if evaluation.lost.any(invoice => invoice.amount == 0) {
-    "\nA lost zero bill stays unchecked, since at 0.00 it would count as correct."
-  } else {
-    ""
-  }
-
   """
     Unchecked: {ids.first_items(10).join(", ")}{rest}
-    There are no estimates or upper bounds until every drawn invoice is checked.{note}
+    There are no estimates or upper bounds until every drawn invoice is checked.
 
     """
 }
