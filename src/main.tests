@@ -1430,7 +1430,47 @@ test "losing a large credit doesn't get a bad run accepted" with scenarios {
     expect report().0 == 1
 
     fill_in("audit/sheet-1.csv", [("C", "lost")])
-    expect report().0 == 3
+    expect run_command("report audit") == CommandResult {
+      exit_code: 3,
+      stdout: """
+        Sample:     100 of 1,001 invoices, from seed 1, in 1 round
+        Very large: 700.00 or more
+        Allowance:  50.00 of error on any invoice, however small
+        Tolerance:  5,000.00 of overcharges, at 95% confidence
+
+        Band             From         To  Invoices      Total  Drawn
+        1               50.00      50.00     1,000  50,000.00     99
+        very large  20,000.00  20,000.00         1  20,000.00      1
+        all                                  1,001  70,000.00    100
+
+        Lost: 1 invoice, counted as overcharged by 0.00
+
+        Overcharges: none found, which doesn't show that there are none
+          They could affect up to 3.80% of invoices, and come to as much as 1,863.08.
+
+        Undercharges: 1 found, for 20,000.00
+          Whole run      Estimate      Lower      Upper
+          Difference    20,000.00        n/a        n/a
+          Ratio         20,000.00        n/a        n/a
+          Conservative             20,000.00  21,863.08
+          Error rate        0.10%      0.09%      3.90%
+
+        Overcharges less undercharges
+          Whole run     Estimate  Lower  Upper
+          Difference  -20,000.00    n/a    n/a
+          Ratio       -20,000.00    n/a    n/a
+
+        Bounds are two-sided, at 95% confidence. The difference and ratio bounds are too narrow
+        when errors are few, so the verdict uses the conservative ones. Those assume that no unseen
+        error is larger than the allowance, or its band's largest invoice or error if that's more.
+
+        Verdict: SAMPLE MORE
+        A lost invoice may have been overcharged by its own size, or by the allowance if that's more.
+        Overcharges are between 0.00 and 21,863.08, so they could be on either side of the tolerance of 5,000.00.
+        At this rate no sample would decide it, so look for the lost records first.
+
+        """,
+    }
   })
 }
 
@@ -1566,6 +1606,99 @@ test "a lost zero bill counts as overcharged by 0.01, and isn't waited for" with
     expect run_command("errors run.csv audit") == CommandResult {
       stdout: "\u{feff}invoice,billed,correct,overcharged,undercharged,cause\n",
       stderr: "billing-audit: 1 invoice lost, and not listed\n",
+    }
+  })
+}
+
+test "an acceptance that lost invoices hold back gets a size that would decide it" with scenarios {
+  with_lost_zero_bills(["Z00076", "Z00087"], () => {
+    expect run_command("report audit") == CommandResult {
+      exit_code: 3,
+      stdout: """
+        Sample:     100 of 1,000 invoices, from seed 1, in 1 round
+        Very large: 450.00 or more
+        Allowance:  50.00 of error on any invoice, however small
+        Tolerance:  3,000.00 of overcharges, at 95% confidence
+
+        Band  From     To  Invoices      Total  Drawn
+        1     0.00  50.00     1,000  45,000.00    100
+        all                   1,000  45,000.00    100
+
+        Lost: 2 invoices, counted as overcharged by 0.02
+
+        Overcharges: 2 found, for 0.02
+          Whole run     Estimate  Lower     Upper
+          Difference        0.20   0.02      0.46
+          Ratio             0.20   0.02      0.48
+          Conservative             0.02  1,844.80
+          Error rate       2.00%  0.20%     7.30%
+
+        Undercharges: none found, which doesn't show that there are none
+          They could affect up to 3.70% of invoices, and come to as much as 1,844.44.
+
+        Overcharges less undercharges
+          Whole run   Estimate  Lower  Upper
+          Difference      0.20  -0.06   0.46
+          Ratio           0.20  -0.07   0.48
+
+        Bounds are two-sided, at 95% confidence. The difference and ratio bounds are too narrow
+        when errors are few, so the verdict uses the conservative ones. Those assume that no unseen
+        error is larger than the allowance, or its band's largest invoice or error if that's more.
+
+        Verdict: SAMPLE MORE
+        A lost invoice may have been overcharged by its own size, or by the allowance if that's more.
+        Overcharges are between 0.02 and 3,612.35, so they could be on either side of the tolerance of 3,000.00.
+        If the errors go on at this rate, extending the sample to 250 should decide it.
+
+        """,
+    }
+  })
+}
+
+test "no size is promised if not even the whole run would decide" with scenarios {
+  with_audit(numbered("I", 20_000, ["1", "100"]), "--size 100 --tolerance 40000", () => {
+    lost = List.filled_by(1000, at => "I{(20 * at + 1).zero_pad(5)}")
+    fill_in("audit/sheet-1.csv", lost.map(id => (id[..], "lost")))
+    expect run_command("report audit") == CommandResult {
+      exit_code: 3,
+      stdout: """
+        Sample:     100 of 20,000 invoices, from seed 1, in 1 round
+        Very large: 10,100.00 or more
+        Allowance:  50.50 of error on any invoice, however small
+        Tolerance:  40,000.00 of overcharges, at 95% confidence
+
+        Band    From      To  Invoices         Total  Drawn
+        1       1.00    1.00    10,000     10,000.00     34
+        2     100.00  100.00    10,000  1,000,000.00     66
+        all                     20,000  1,010,000.00    100
+
+        Lost: 4 invoices, counted as overcharged by 4.00
+
+        Overcharges: 4 found, for 4.00
+          Whole run     Estimate   Lower      Upper
+          Difference    1,176.47   65.36   2,287.59
+          Ratio         1,176.47   65.36   2,287.59
+          Conservative            320.54  57,819.39
+          Error rate       5.89%   1.60%     15.07%
+
+        Undercharges: none found, which doesn't show that there are none
+          They could affect up to 5.43% of invoices, and come to as much as 55,892.12.
+
+        Overcharges less undercharges
+          Whole run   Estimate  Lower     Upper
+          Difference  1,176.47  65.36  2,287.59
+          Ratio       1,176.47  65.36  2,287.59
+
+        Bounds are two-sided, at 95% confidence. The difference and ratio bounds are too narrow
+        when errors are few, so the verdict uses the conservative ones. Those assume that no unseen
+        error is larger than the allowance, or its band's largest invoice or error if that's more.
+
+        Verdict: SAMPLE MORE
+        A lost invoice may have been overcharged by its own size, or by the allowance if that's more.
+        Overcharges are between 320.54 and 153,219.12, so they could be on either side of the tolerance of 40,000.00.
+        At this rate no sample would decide it, so look for the lost records first.
+
+        """,
     }
   })
 }
