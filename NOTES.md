@@ -69,7 +69,6 @@ None.
 - `causes` and `errors` write no file, and refuse any audit that `report` would. `errors` also
   refuses any run that `extend` would.
 - A lost credit is among the undercharges, under `(lost)`, and adds to the `Lost:` line's count.
-- If lost invoices are all that keeps a run from being accepted, the report suggests no size.
 - If the whole run was drawn and some are lost, the report says how many couldn't be checked.
 - An audit or a sheet is never overwritten. An interrupted command may leave a sheet that the plan
   doesn't count yet. While it's untouched, the same command reuses it, even if it's from before
@@ -81,4 +80,5 @@ None.
   estimate itself is. Error rates are rounded up, apart from their lower bounds.
 - The estimated error rate is the bands' rates, weighted by their counts of invoices, and rounded
   just once, to a hundredth of a percent.
-- The size that's suggested for sampling more is a quarter above what would just be enough.
+- The size that's suggested for sampling more is a quarter above what would just be enough, if
+  errors and losses went on at their rates in each band, and at most the whole run.

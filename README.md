@@ -128,6 +128,9 @@ Under the verdict, "at most" and "between" quote the cautious bound, after a lin
 if it's above the ordinary one. If it's all that stops an acceptance, the verdict is to sample more,
 or to finish checking if the whole run was drawn.
 
+A verdict to sample more ends with a size that should accept or reject the run, if errors and losses
+go on at their rates. If not even the whole run would, it says to look for the lost records first.
+
 ## The method
 
 - **Bands and allocation.** A band's largest error is taken to be its largest invoice, or the

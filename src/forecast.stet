@@ -1,15 +1,16 @@
 // Works out how large a sample is likely to be needed for a verdict.
 import ./allocation
-import ./bounds
+import ./bounds { Evidence }
 import ./evaluation { Entry, Evaluation }
 import ./plan { Plan }
 import ./sampling
 import ./verdict
+import ./weights { Weights }
 
-// Returns a size to extend the sample to, which should settle an undecided audit if the errors go
-// on at the rates found so far.
-pub fn size_to_decide(plan: Plan, findings: Evaluation) -> Int {
-  just_enough = search(plan, findings, plan.rounds + 1)
+// Returns a size to extend the sample to, which should settle an undecided audit if the errors and
+// the losses go on at the rates found so far. Returns none if not even the whole run would.
+pub fn size_to_decide(plan: Plan, findings: Evaluation) -> Int? {
+  just_enough = search(plan, try deciding_evidence(plan, findings), plan.rounds + 1)
 
   // By chance alone, a sample that's only just enough would fall short about half the time.
   min((just_enough + just_enough / 4).round_up(10), plan.invoice_count())
@@ -21,12 +22,28 @@ pub fn size_to_accept(plan: Plan) -> Int? {
   no_errors = Map.of(plan.drawn, invoice => (invoice.id, Entry.amount(invoice.amount)))
   findings = evaluation.evaluate(plan, no_errors)
   if findings.verdict is :accept { return none }
-  search(plan, findings, plan.rounds)
+  search(plan, bounds.gather(findings.strata, :overcharge, plan.allowance), plan.rounds)
 }
 
-// Tries sizes that are about 5% apart. The whole run always decides.
-fn search(plan: Plan, findings: Evaluation, round: Int) -> Int {
-  evidence = bounds.gather(findings.strata, :overcharge, plan.allowance)
+// A run is rejected on the ordinary evidence, and accepted on the cautious. As the sample grows,
+// the bounds close in on each one's projected total, so those say which verdict is in reach, if
+// any.
+fn deciding_evidence(plan: Plan, findings: Evaluation) -> List<Evidence>? {
+  ordinary = bounds.gather(findings.strata, :overcharge, plan.allowance)
+  cautious = bounds.gather_cautious(findings.strata, plan.allowance)
+  weights = Weights(findings.strata)
+  if projected_total(ordinary, weights) > plan.terms.tolerance.units { return ordinary }
+  if projected_total(cautious, weights) <= plan.terms.tolerance.units { return cautious }
+  none
+}
+
+// It's rounded up, so it's above a whole number of cents just if the exact total is.
+fn projected_total(evidence: [Evidence], weights: Weights) -> i128 {
+  weights.project_up(evidence.map(band => band.errors.sum(cents => i128(cents))))
+}
+
+// Tries sizes that are about 5% apart, and then the whole run.
+fn search(plan: Plan, evidence: [Evidence], round: Int) -> Int {
   tail = verdict.risk_for_round(plan.terms.confidence, round)
   var sizes = evidence.map(band => band.drawn)
   loop {

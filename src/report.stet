@@ -205,13 +205,17 @@ fn describe_verdict(plan: Plan, evaluation: Evaluation) -> Text {
     (_, none) =>
       "No correct amount has been entered for {evaluation.unchecked.size.with_noun("invoice")}."
     (:accept, _) => "{caution}Overcharges are at most {high}, which is within {tolerance}."
-    (:sample_more, some(all)) if all.overcharges.cents.high > plan.terms.tolerance.units =>
-      "{between}\n"
-        + "If the errors go on at this rate, extending the sample to {forecast.size_to_decide(plan, evaluation).with_commas()} should decide it."
-    else => between
+    (:sample_more, _) => "{between}\n{advice(plan, evaluation)}"
+    (:finish_checking, _) => between
   }
 
   "Verdict: {evaluation.verdict.label}\n{reason}"
+}
+
+fn advice(plan: Plan, evaluation: Evaluation) -> Text {
+  size = forecast.size_to_decide(plan, evaluation)
+    else return "At this rate no sample would decide it, so look for the lost records first."
+  "If the errors go on at this rate, extending the sample to {size.with_commas()} should decide it."
 }
 
 // Explains a cautious bound that's above the conservative one in the figures.

@@ -31,6 +31,7 @@ test "the report says when only lost small bills keep a run from being accepted"
     Verdict: SAMPLE MORE
     A lost invoice may have been overcharged by its own size, or by the allowance if that's more.
     Overcharges are between 47.95 and 4,000.00, so they could be on either side of the tolerance of 3,700.00.
+    At this rate no sample would decide it, so look for the lost records first.
     """
 }
 
