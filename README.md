@@ -178,6 +178,10 @@ Proved:
 - **Lost invoices.** A lost invoice is never on the list of errors, and never counts as correct. The
   totals found take its correct amount to be 0.00, or -0.01 for a zero bill. It never holds back the
   estimates.
+- **The cautious bound.** A run with nothing unchecked is accepted just if this bound is within the
+  tolerance. It's never below the conservative upper bound, and equals it if nothing is lost. It's
+  at least the drawn invoices' overcharges, with each lost one at its size or the allowance,
+  whichever is more. How it's projected over the undrawn invoices is only tested.
 - **No errors found.** Unless the whole run was drawn, the upper bounds allow for at least one
   overcharged invoice and one undercharged. That the report rounds those rates up, and so never
   shows 0%, is only tested.
@@ -201,9 +205,13 @@ Proved:
 
 Only tested:
 - That a lost invoice gives the estimates and bounds that its assumed amount would, its `Lost:` line
-  and `(lost)` row, and that an audit with none has the answers that it had.
-- That a run that's accepted with lost invoices would also be accepted with their true amounts, if
-  none was overcharged by more than both its size and the allowance.
+  and `(lost)` row, and that an audit with none has the answers that it had, apart from its estimated
+  error rate.
+- That the verdict's "at most" is never below what the lost invoices' true amounts would give, so
+  an accepted run would also be accepted with those, if none was overcharged by more than both its
+  size and the allowance.
+- That the suggested size decides an audit whose errors and losses go on at their rates, and that
+  there's none only if the whole run wouldn't.
 - That nothing in the `cause` column changes a sample or a report.
 - Which splits are refused, and each cause's counts, estimate, bounds and place in the table
   (against a plain model, and the report with the other causes taken out).

@@ -6,7 +6,7 @@
 // hiding.
 import ./bands { Allowance }
 import ./distributions { Tail }
-import ./strata { Measure, Stratum, overcharges_in, undercharges_in }
+import ./strata { Measure, Stratum, at_stake_in, overcharges_in, undercharges_in }
 
 // What one band's sample says about its errors, which are never negative. No error among the
 // invoices that weren't drawn is taken to be above `cap`.
@@ -43,6 +43,8 @@ fn amounts(stratum: Stratum, direction: Measure, allowance: Allowance) -> Eviden
 
 // The evidence on overcharges, if each lost invoice was overcharged by as much as it may have been.
 pub fn gather_cautious(strata: [Stratum], allowance: Allowance) -> List<Evidence> {
+  claim found(result) == strata.sum(stratum => at_stake_in(stratum.checks, allowance))
+
   strata.map(stratum => {
     errors = stratum.checks.map(check => check.cautious_overcharge(allowance))
     of_errors(stratum, errors.filter(cents => cents > 0), allowance)

@@ -8,7 +8,7 @@ import ./distributions { Tail }
 import ./estimates { Estimate }
 import ./money { Amount }
 import ./plan { Percent, Plan }
-import ./strata { Check, Measure, Stratum, overcharges_in, undercharges_in }
+import ./strata { Check, Measure, Stratum, at_stake_in, overcharges_in, undercharges_in }
 import ./verdict { Verdict }
 
 // An invoice's correct amount, or that the records to work it out from are gone.
@@ -68,13 +68,8 @@ pub data Evaluation {
 }
 
 pub fn evaluate(plan: Plan, corrections: Corrections) -> Evaluation {
-  // An unchecked invoice never counts as correct.
-  claim (result.projections is not none)
-    == plan.drawn.all(invoice => counted_amount(invoice, corrections) is not none)
-
-  // The audit only ever waits for a blank, whatever was billed and whatever is lost.
+  // An unchecked invoice never counts as correct, and the audit never waits for a lost one.
   claim (result.projections is none) == plan.drawn.any(invoice => not corrections.has(invoice.id))
-
   claim match result.projections {
     some(projections) => {
       (result.verdict is :accept) == (result.cautious_bound <= plan.terms.tolerance.units)
@@ -100,6 +95,7 @@ pub fn evaluate(plan: Plan, corrections: Corrections) -> Evaluation {
   }
 
   // Nor does losing an invoice's records, unless it's out by more than its size and the allowance.
+  claim result.cautious_bound >= at_stake(plan.drawn, corrections, plan.allowance)
   claim if result.verdict is :accept {
     at_stake(plan.drawn, corrections, plan.allowance) <= plan.terms.tolerance.units
   }
@@ -140,6 +136,7 @@ pub fn evaluate(plan: Plan, corrections: Corrections) -> Evaluation {
   cautious_bound = if lost.any(invoice => invoice.amount < plan.allowance) {
     max(over_cents.high, bounds.range(bounds.gather_cautious(strata, plan.allowance), tail).high)
   } else {
+    proof large_bills_hide_nothing(plan.drawn, corrections, plan.allowance)
     over_cents.high
   }
 
@@ -180,9 +177,20 @@ spec fn undercharged(invoices: [Invoice], corrections: Corrections) -> Int {
 spec fn at_stake(invoices: [Invoice], corrections: Corrections, allowance: Allowance) -> Int {
   invoices.sum(invoice => match corrections.get(invoice.id) {
     some(:amount(correct)) => max(invoice.amount.units - correct.units, 0)
-    some(:lost) => max(invoice.amount.units.abs(), allowance.units)
+    some(:lost) => max(max(invoice.amount.units.abs(), allowance.units), 1)
     none => 0
   })
+}
+
+// A lost bill of at least the allowance already counts for all that's at stake on it.
+proof fn large_bills_hide_nothing(
+  invoices: [Invoice],
+  corrections: Corrections,
+  allowance: Allowance,
+) {
+  require not lost_among(invoices, corrections).any(invoice => invoice.amount < allowance)
+
+  claim at_stake(invoices, corrections, allowance) == overcharged(invoices, corrections)
 }
 
 // The checks of those among these invoices that are in the band at `home`.
@@ -205,6 +213,8 @@ fn stratify(plan: Plan, corrections: Corrections) -> List<Stratum> {
     == overcharged(plan.drawn, corrections)
   claim result.sum(stratum => undercharges_in(stratum.checks))
     == undercharged(plan.drawn, corrections)
+  claim result.sum(stratum => at_stake_in(stratum.checks, plan.allowance))
+    == at_stake(plan.drawn, corrections, plan.allowance)
   claim if plan.drawn.size < plan.bands.sum(band => band.count) {
     result.any(stratum => stratum.drawn < stratum.band.count)
   }
@@ -215,6 +225,8 @@ fn stratify(plan: Plan, corrections: Corrections) -> List<Stratum> {
     invariant drawn.size == plan.bands.size and checks.size == plan.bands.size and drawn.sum() == at
     invariant checks.sum(overcharges_in) == overcharged(plan.drawn[..at], corrections)
     invariant checks.sum(undercharges_in) == undercharged(plan.drawn[..at], corrections)
+    invariant checks.sum(in_band => at_stake_in(in_band, plan.allowance))
+      == at_stake(plan.drawn[..at], corrections, plan.allowance)
     invariant every band in 0..plan.bands.size {
       drawn[band]
           == plan.drawn[..at].count(each_one => bands.position(plan.bands, each_one) == band)

@@ -29,6 +29,10 @@ pub spec fn overcharges_in(checks: [Check]) -> Int {
   checks.sum(check => max(check.invoice.amount.units - check.correct.units, 0))
 }
 
+pub spec fn at_stake_in(checks: [Check], allowance: Allowance) -> Int {
+  checks.sum(check => check.cautious_overcharge(allowance))
+}
+
 pub spec fn undercharges_in(checks: [Check]) -> Int {
   checks.sum(check => max(check.correct.units - check.invoice.amount.units, 0))
 }
