@@ -63,3 +63,18 @@ expect_exit 0 causes audit
 expect_text '(lost)  995,000  61,422,923.55'
 expect_exit 0 errors run.csv audit
 expect_equal lines "$(wc -l < out)" 1
+
+# Every bill below 17.00 is lost, which holds back a large sample until it's extended as suggested.
+lose_small_bills() {
+  awk -F, 'NR == 1 { print; next }
+    { gsub(/"/, ""); print $1 "," $2 "," ($2 + 0 < 17 ? "lost" : $2) "," }' "$1" > lost.csv
+  mv lost.csv "$1"
+}
+
+expect_exit 0 draw run.csv held --size 200000 --seed 1 --tolerance 2665000
+lose_small_bills held/sheet-1.csv
+expect_exit 3 report held
+size=$(sed -n 's/.*extending the sample to \(.*\) should.*/\1/p' out | tr -d ,)
+expect_exit 0 extend run.csv held --size "$size"
+lose_small_bills held/sheet-2.csv
+expect_exit 0 report held
