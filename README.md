@@ -205,8 +205,8 @@ Proved:
 
 Only tested:
 - That a lost invoice gives the estimates and bounds that its assumed amount would, its `Lost:` line
-  and `(lost)` row, and that an audit with none has the answers that it had, apart from its estimated
-  error rate.
+  and `(lost)` row, and that an audit with none has the answers that it had, apart from its
+  estimated error rate.
 - That the verdict's "at most" is never below what the lost invoices' true amounts would give, so
   an accepted run would also be accepted with those, if none was overcharged by more than both its
   size and the allowance.

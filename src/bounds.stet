@@ -62,9 +62,13 @@ pub fn Evidence.counted(self) -> Evidence {
   Evidence { ..self, errors: List.filled(@errors.size, 1), cap: 1 }
 }
 
-pub fn found(evidence: [Evidence]) -> i128 {
-  evidence.sum(band => band.errors.sum(error => i128(error)))
+pub fn Evidence.total(self) -> i128 {
+  claim result == @errors.sum()
+
+  @errors.sum(error => i128(error))
 }
+
+pub fn found(evidence: [Evidence]) -> i128 { evidence.sum(band => band.total()) }
 
 // Each bound is wrong with a chance of at most `tail`. If some drawn invoices are unchecked, `low`
 // holds whatever they turn out to be, but `high` means nothing.

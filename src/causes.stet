@@ -90,7 +90,7 @@ fn project(
   weights = Weights(evaluation.strata)
   alone = causes.map(cause => {
     evidence = evidence_of(cause.findings, evaluation.strata, allowance)
-    exact = weights.project(evidence.map(band => band.errors.sum(cents => i128(cents))))
+    exact = weights.project(evidence.map(band => band.total()))
     (invoices_in(evidence, weights), exact, bounds.range(evidence, evaluation.tail))
   })
 

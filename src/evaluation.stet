@@ -36,6 +36,8 @@ pub fn counted_amount(invoice: Invoice, corrections: Corrections) -> Amount? {
 }
 
 pub fn unchecked_among(drawn: [Invoice], corrections: Corrections) -> List<Invoice> {
+  claim result.is_empty() == drawn.all(invoice => corrections.has(invoice.id))
+
   drawn.filter(invoice => counted_amount(invoice, corrections) is none)
 }
 

@@ -26,8 +26,7 @@ pub fn size_to_accept(plan: Plan) -> Int? {
 }
 
 // A run is rejected on the ordinary evidence, and accepted on the cautious. As the sample grows,
-// the bounds close in on each one's projected total, so those say which verdict is in reach, if
-// any.
+// the bounds close in on each one's projected total, so those say which verdict is in reach.
 fn deciding_evidence(plan: Plan, findings: Evaluation) -> List<Evidence>? {
   ordinary = bounds.gather(findings.strata, :overcharge, plan.allowance)
   cautious = bounds.gather_cautious(findings.strata, plan.allowance)
@@ -39,7 +38,7 @@ fn deciding_evidence(plan: Plan, findings: Evaluation) -> List<Evidence>? {
 
 // It's rounded up, so it's above a whole number of cents just if the exact total is.
 fn projected_total(evidence: [Evidence], weights: Weights) -> i128 {
-  weights.project_up(evidence.map(band => band.errors.sum(cents => i128(cents))))
+  weights.project_up(evidence.map(band => band.total()))
 }
 
 // Tries sizes that are about 5% apart, and then the whole run.

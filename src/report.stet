@@ -1,7 +1,6 @@
 // The text that the commands print.
 import printf
 import unicode
-import ./billing { Invoice }
 import ./bounds { Range }
 import ./causes { Breakdown, Cause, Projected }
 import ./estimates { Estimate }
