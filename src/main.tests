@@ -14,7 +14,7 @@ fn run_text() -> Text {
   text
 }
 
-fn with_tool(scene: fn()) {
+pub fn with_tool(scene: fn()) {
   scenarios.run(main, autostart: false, files: [("run.csv", run_text().bytes)], scene)
 }
 
@@ -23,7 +23,7 @@ const draw_command = "draw run.csv audit --size 8 --seed 1 --tolerance 1000 --ba
 // The samples and figures that follow from this are the same as before audits had an allowance.
 const draw_without_allowance = "{draw_command} --allowance 0"
 
-fn refused(message: Str) -> CommandResult {
+pub fn refused(message: Str) -> CommandResult {
   CommandResult { exit_code: 2, stderr: "billing-audit: {message}\n" }
 }
 
