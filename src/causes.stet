@@ -54,7 +54,7 @@ pub fn break_down(
   var causes = groups.map(tally)
   prove causes.sum(cause => cause.cents) == errors_in(strata, direction)
 
-  if projection is some(whole_run) and plan.drawn.size < plan.invoice_count() {
+  if projection is some(whole_run) and evaluation.coverage is :sample {
     estimate = bounds.whole(whole_run.estimates.difference.value)
     invoices = invoices_in(bounds.gather(strata, direction, plan.allowance), Weights(strata))
     all.projected = Projected { invoices, estimate, cents: whole_run.cents }

@@ -9,7 +9,7 @@ import ./estimates { Estimate }
 import ./money { Amount }
 import ./plan { Percent, Plan }
 import ./strata { Check, Measure, Stratum, at_stake_in, overcharges_in, undercharges_in }
-import ./verdict { Verdict }
+import ./verdict { Coverage, Verdict }
 
 // An invoice's correct amount, or that the records to work it out from are gone.
 pub type Entry = amount(Amount) | lost
@@ -60,6 +60,7 @@ pub data Projections { overcharges: Projection, undercharges: Projection, net: E
 pub data Evaluation {
   strata: List<Stratum>,
   tail: Tail,
+  coverage: Coverage,
   unchecked: List<Invoice>,
   lost: List<Invoice>,
   overcharges: Found,
@@ -120,12 +121,13 @@ pub fn evaluate(plan: Plan, corrections: Corrections) -> Evaluation {
   strata = stratify(plan, corrections)
   tail = verdict.risk_for_round(plan.terms.confidence, plan.rounds)
   unchecked = unchecked_among(plan.drawn, corrections)
+  coverage = coverage_of(plan, unchecked)
   lost = lost_among(plan.drawn, corrections)
   over = bounds.gather(strata, :overcharge, plan.allowance)
   under = bounds.gather(strata, :undercharge, plan.allowance)
   over_cents = bounds.range(over, tail)
   under_cents = bounds.range(under, tail)
-  projections: Projections? = if unchecked.is_empty() {
+  projections: Projections? = if coverage is not :unfinished {
     Projections {
       overcharges: project(strata, :overcharge, over, over_cents, tail),
       undercharges: project(strata, :undercharge, under, under_cents, tail),
@@ -143,21 +145,23 @@ pub fn evaluate(plan: Plan, corrections: Corrections) -> Evaluation {
   }
 
   possible = Range { low: over_cents.low, high: cautious_bound }
-  decision = verdict.decide(possible, plan.terms.tolerance, unchecked.is_empty())
-
-  // Once the whole run is drawn, only the lost records can settle it.
-  needs_records = decision is :sample_more and plan.drawn.size == plan.invoice_count()
   Evaluation {
     strata,
     tail,
+    coverage,
     unchecked,
     lost,
     overcharges: found(over, over_cents),
     undercharges: found(under, under_cents),
     projections,
     cautious_bound,
-    verdict: if needs_records { :finish_checking } else { decision },
+    verdict: verdict.decide(possible, plan.terms.tolerance, coverage),
   }
+}
+
+fn coverage_of(plan: Plan, unchecked: [Invoice]) -> Coverage {
+  if not unchecked.is_empty() { return :unfinished }
+  if plan.drawn.size == plan.invoice_count() { :whole_run } else { :sample }
 }
 
 // The cents by which the checked invoices among these were overcharged.

@@ -336,11 +336,11 @@ test "losing records never gets a run accepted that they'd have kept from it" (
 test "a lost bill needs room in the tolerance for itself or the allowance, whichever is more" {
   (billed, tolerance, expected): (Amount, Money, Verdict) = each(
     (1, 0.99, :reject),
-    (1, 39.99, :finish_checking),
+    (1, 39.99, :find_records),
     (1, 40, :accept),
-    (-1, 39.99, :finish_checking),
+    (-1, 39.99, :find_records),
     (-1, 40, :accept),
-    (-90, 89.99, :finish_checking),
+    (-90, 89.99, :find_records),
     (-90, 90, :accept),
     (90, 89.99, :reject),
     (90, 90, :accept),

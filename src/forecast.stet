@@ -57,6 +57,6 @@ fn search(plan: Plan, evidence: [Evidence], round: Int) -> Int {
     shares = allocation.allocate(demands, next - size) else panic("the run has enough invoices")
     for at, share in shares { sizes[at] += share }
     expected = bounds.stringer(evidence, sizes, tail)
-    if verdict.decide(expected, plan.terms.tolerance, true) is :accept | :reject { return next }
+    if verdict.decide(expected, plan.terms.tolerance, :sample) is :accept | :reject { return next }
   }
 }

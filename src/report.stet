@@ -58,7 +58,7 @@ fn sample_line(plan: Plan) -> Text {
 pub fn describe_evaluation(plan: Plan, evaluation: Evaluation) -> Text {
   findings = match evaluation.projections {
     none => unfinished(evaluation)
-    some(_) if plan.drawn.size == plan.invoice_count() => whole_run(evaluation)
+    some(_) if evaluation.coverage is :whole_run => whole_run(evaluation)
     some(projections) => projected(evaluation, projections, plan.invoice_count())
   }
 
@@ -199,13 +199,13 @@ fn describe_verdict(plan: Plan, evaluation: Evaluation) -> Text {
   high = format_cents(evaluation.cautious_bound)
   caution = caution_line(evaluation)
   between = "{caution}Overcharges are between {low} and {high}, so they could be on either side of {tolerance}."
-  reason = match (evaluation.verdict, evaluation.projections) {
-    (:reject, _) => "Overcharges are at least {low}, which is above {tolerance}."
-    (_, none) =>
+  reason = match evaluation.verdict {
+    :accept => "{caution}Overcharges are at most {high}, which is within {tolerance}."
+    :reject => "Overcharges are at least {low}, which is above {tolerance}."
+    :sample_more => "{between}\n{advice(plan, evaluation)}"
+    :finish_checking =>
       "No correct amount has been entered for {evaluation.unchecked.size.with_noun("invoice")}."
-    (:accept, _) => "{caution}Overcharges are at most {high}, which is within {tolerance}."
-    (:sample_more, _) => "{between}\n{advice(plan, evaluation)}"
-    (:finish_checking, _) => between
+    :find_records => between
   }
 
   "Verdict: {evaluation.verdict.label}\n{reason}"
@@ -234,7 +234,7 @@ pub fn describe_causes(
   var sections: List<Text> = ["{sample_line(plan)}\n"]
   if not evaluation.unchecked.is_empty() { sections.push(unchecked_lines(evaluation)) }
   so_far = if evaluation.unchecked.is_empty() { "" } else { " so far" }
-  projections = if plan.drawn.size == plan.invoice_count() { none } else { evaluation.projections }
+  projections = if evaluation.coverage is :whole_run { none } else { evaluation.projections }
   for (title, found, projection, breakdown) in [
     ("Overcharges", evaluation.overcharges, projections?.overcharges, over),
     ("Undercharges", evaluation.undercharges, projections?.undercharges, under),

@@ -162,7 +162,7 @@ test "at the same rates, the suggested size decides, or else not even the whole 
     size = digits.to_int() else panic("it's a size")
     expect findings_at_rate(audit.extended(run, size), errors).verdict is :accept | :reject
   } else {
-    expect findings_at_rate(audit.extended(run, 300), errors).verdict == :finish_checking
+    expect findings_at_rate(audit.extended(run, 300), errors).verdict == :find_records
     expect text.ends_with("no sample would decide it, so look for the lost records first.")
   }
 }

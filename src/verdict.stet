@@ -3,17 +3,30 @@ import ./bounds { Range }
 import ./distributions { Tail }
 import ./plan { Confidence, Positive, Tolerance }
 
+// An audit that's at `finish_checking` waits for its unchecked invoices, and one that's at
+// `find_records` for its lost ones. The user is given the same verdict for both.
 pub table Verdict | label: Str        | exit_code: u8 {
   accept          | "ACCEPT"          | 0
   reject          | "REJECT"          | 1
   sample_more     | "SAMPLE MORE"     | 3
   finish_checking | "FINISH CHECKING" | 4
+  find_records    | "FINISH CHECKING" | 4
 }
 
-pub fn decide(overcharges: Range, tolerance: Tolerance, is_all_checked: Bool) -> Verdict {
+// How much of the run has an entry on the sheets, whether that's an amount or `lost`.
+pub type Coverage =
+  | unfinished  // A drawn invoice has none.
+  | sample      // Each drawn invoice has one, and there are more to draw.
+  | whole_run
+
+pub fn decide(overcharges: Range, tolerance: Tolerance, coverage: Coverage) -> Verdict {
   if overcharges.low > tolerance.units { return :reject }
-  if not is_all_checked { return :finish_checking }
-  if overcharges.high <= tolerance.units { :accept } else { :sample_more }
+  match coverage {
+    :unfinished => :finish_checking
+    :sample | :whole_run if overcharges.high <= tolerance.units => :accept
+    :sample => :sample_more
+    :whole_run => :find_records
+  }
 }
 
 // Every round is another chance of a wrong verdict, so the rounds share the risk. They get 1/2,
@@ -23,10 +36,11 @@ pub fn risk_for_round(confidence: Confidence, round: Positive) -> Tail {
 }
 
 test "overcharges that equal the tolerance are acceptable" {
-  expect decide(Range { low: 0, high: 500 }, 5, true) == :accept
-  expect decide(Range { low: 500, high: 501 }, 5, true) == :sample_more
-  expect decide(Range { low: 501, high: 900 }, 5, each(true, false)) == :reject
-  expect decide(Range { low: 0, high: each(0, 900) }, 5, false) == :finish_checking
+  expect decide(Range { low: 0, high: 500 }, 5, each(:sample, :whole_run)) == :accept
+  expect decide(Range { low: 500, high: 501 }, 5, :sample) == :sample_more
+  expect decide(Range { low: 500, high: 501 }, 5, :whole_run) == :find_records
+  expect decide(Range { low: 501, high: 900 }, 5, each(Coverage.all)) == :reject
+  expect decide(Range { low: 0, high: each(0, 900) }, 5, :unfinished) == :finish_checking
 }
 
 test "the rounds' risks add up to no more than the confidence leaves" {
