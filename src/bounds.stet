@@ -6,7 +6,7 @@
 // hiding.
 import ./bands { Allowance }
 import ./distributions { Tail }
-import ./strata { Measure, Stratum, at_stake_in, overcharges_in, undercharges_in }
+import ./strata { Check, Measure, Stratum, overcharges_in, undercharges_in }
 
 // What one band's sample says about its errors, which are never negative. No error among the
 // invoices that weren't drawn is taken to be above `cap`.
@@ -17,6 +17,7 @@ pub data Range { low: i128, high: i128 }
 
 // The evidence on the errors' total, in cents.
 pub fn gather(strata: [Stratum], direction: Measure, allowance: Allowance) -> List<Evidence> {
+  require direction is not :net
   claim if direction is :overcharge {
     found(result) == strata.sum(stratum => overcharges_in(stratum.checks))
   }
@@ -29,25 +30,17 @@ pub fn gather(strata: [Stratum], direction: Measure, allowance: Allowance) -> Li
     == strata.any(stratum => stratum.drawn < stratum.band.count)
   claim result.all(band => band.cap >= allowance.units)
 
-  strata.map(stratum => amounts(stratum, direction, allowance))
+  gather_by(strata, allowance, check => Size(check.error(direction)))
 }
 
-fn amounts(stratum: Stratum, direction: Measure, allowance: Allowance) -> Evidence {
-  require direction is not :net
-  claim if direction is :overcharge { result.errors.sum() == overcharges_in(stratum.checks) }
-  claim if direction is :undercharge { result.errors.sum() == undercharges_in(stratum.checks) }
-
-  errors = stratum.checks.map(check => Size(check.error(direction))).filter(cents => cents > 0)
-  of_errors(stratum, errors, allowance)
-}
-
-// The evidence on overcharges, if each lost invoice was overcharged by as much as it may have been.
-pub fn gather_cautious(strata: [Stratum], allowance: Allowance) -> List<Evidence> {
-  claim found(result) == strata.sum(stratum => at_stake_in(stratum.checks, allowance))
-
+// The evidence if each invoice's error were the cents that `error` gives.
+pub fn gather_by(
+  strata: [Stratum],
+  allowance: Allowance,
+  error: fn(Check) -> Size,
+) -> List<Evidence> {
   strata.map(stratum => {
-    errors = stratum.checks.map(check => check.cautious_overcharge(allowance))
-    of_errors(stratum, errors.filter(cents => cents > 0), allowance)
+    of_errors(stratum, stratum.checks.map(error).filter(cents => cents > 0), allowance)
   })
 }
 

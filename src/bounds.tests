@@ -32,16 +32,16 @@ test "a projection may be too large for an Int" {
 
 test "an error that's larger than any invoice in its band raises the cap" {
   sample = stratum(100, 30, 2000, [(10, 95), (20, 18), (30, 30)])
-  expect amounts(sample, :overcharge, allowance: 0) == evidence(100, 3, 3000, [200])
-  expect amounts(sample, :undercharge, allowance: 0) == evidence(100, 3, 8500, [8500])
+  expect gather([sample], :overcharge, allowance: 0)[0] == evidence(100, 3, 3000, [200])
+  expect gather([sample], :undercharge, allowance: 0)[0] == evidence(100, 3, 8500, [8500])
 }
 
 test "the allowance raises the cap, unless an invoice or an error is larger" {
   sample = stratum(100, 30, 2000, [(10, 95), (20, 18), (30, 30)])
-  expect amounts(sample, :overcharge, allowance: 29.99).cap == 3000
-  expect amounts(sample, :overcharge, allowance: 45).cap == 4500
-  expect amounts(sample, :undercharge, allowance: 45).cap == 8500
-  expect amounts(sample, :undercharge, allowance: 85.01).cap == 8501
+  expect gather([sample], :overcharge, allowance: 29.99)[0].cap == 3000
+  expect gather([sample], :overcharge, allowance: 45)[0].cap == 4500
+  expect gather([sample], :undercharge, allowance: 45)[0].cap == 8500
+  expect gather([sample], :undercharge, allowance: 85.01)[0].cap == 8501
 }
 
 // This is why the lower bound holds while some invoices are unchecked.

@@ -137,14 +137,7 @@ pub fn evaluate(plan: Plan, corrections: Corrections) -> Evaluation {
     none
   }
 
-  cautious_bound = if lost.any(invoice => invoice.amount < plan.allowance) {
-    max(over_cents.high, bounds.range(bounds.gather_cautious(strata, plan.allowance), tail).high)
-  } else {
-    proof large_bills_hide_nothing(plan.drawn, corrections, plan.allowance)
-    over_cents.high
-  }
-
-  possible = Range { low: over_cents.low, high: cautious_bound }
+  cautious = verdict.cautious_range(over_cents, strata, plan.allowance, tail)
   Evaluation {
     strata,
     tail,
@@ -154,8 +147,8 @@ pub fn evaluate(plan: Plan, corrections: Corrections) -> Evaluation {
     overcharges: found(over, over_cents),
     undercharges: found(under, under_cents),
     projections,
-    cautious_bound,
-    verdict: verdict.decide(possible, plan.terms.tolerance, coverage),
+    cautious_bound: cautious.high,
+    verdict: verdict.decide(cautious, plan.terms.tolerance, coverage),
   }
 }
 
@@ -186,17 +179,6 @@ spec fn at_stake(invoices: [Invoice], corrections: Corrections, allowance: Allow
     some(:lost) => max(max(invoice.amount.units.abs(), allowance.units), 1)
     none => 0
   })
-}
-
-// A lost bill of at least the allowance already counts for all that's at stake on it.
-proof fn large_bills_hide_nothing(
-  invoices: [Invoice],
-  corrections: Corrections,
-  allowance: Allowance,
-) {
-  require not lost_among(invoices, corrections).any(invoice => invoice.amount < allowance)
-
-  claim at_stake(invoices, corrections, allowance) == overcharged(invoices, corrections)
 }
 
 // The checks of those among these invoices that are in the band at `home`.

@@ -29,7 +29,7 @@ pub fn size_to_accept(plan: Plan) -> Int? {
 // the bounds close in on each one's projected total, so those say which verdict is in reach.
 fn deciding_evidence(plan: Plan, findings: Evaluation) -> List<Evidence>? {
   ordinary = bounds.gather(findings.strata, :overcharge, plan.allowance)
-  cautious = bounds.gather_cautious(findings.strata, plan.allowance)
+  cautious = verdict.cautious_evidence(findings.strata, plan.allowance)
   weights = Weights(findings.strata)
   if projected_total(ordinary, weights) > plan.terms.tolerance.units { return ordinary }
   if projected_total(cautious, weights) <= plan.terms.tolerance.units { return cautious }

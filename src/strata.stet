@@ -25,6 +25,12 @@ pub fn Check.cautious_overcharge(self, allowance: Allowance) -> Size {
   max(@error(:overcharge), hidden)
 }
 
+// Whether it may have been overcharged by more than the figures count. That's so of a lost bill
+// that counts for less than the allowance, and of any lost credit, which counts as no overcharge.
+pub fn Check.may_hide_overcharge(self, allowance: Allowance) -> Bool {
+  @cautious_overcharge(allowance) > @error(:overcharge)
+}
+
 pub spec fn overcharges_in(checks: [Check]) -> Int {
   checks.sum(check => max(check.invoice.amount.units - check.correct.units, 0))
 }

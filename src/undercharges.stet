@@ -94,8 +94,8 @@ proof fn same_evidence(one: [Stratum], other: [Stratum], allowance: Allowance) {
     a == b
   }
 
-  claim if bounds.gather_cautious(one, allowance) returns a
-      and bounds.gather_cautious(other, allowance) returns b {
+  claim if verdict.cautious_evidence(one, allowance) returns a
+      and verdict.cautious_evidence(other, allowance) returns b {
     a == b
   }
 }

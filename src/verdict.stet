@@ -1,7 +1,9 @@
 // Decides what to do with a run, from the bounds on its overcharges.
-import ./bounds { Range }
+import ./bands { Allowance }
+import ./bounds { Evidence, Range }
 import ./distributions { Tail }
 import ./plan { Confidence, Positive, Tolerance }
+import ./strata { Stratum, at_stake_in }
 
 // An audit that's at `finish_checking` waits for its unchecked invoices, and one that's at
 // `find_records` for its lost ones. The user is given the same verdict for both.
@@ -19,6 +21,7 @@ pub type Coverage =
   | sample      // Each drawn invoice has one, and there are more to draw.
   | whole_run
 
+// `overcharges` has to allow for any lost invoices, as `cautious_range` does.
 pub fn decide(overcharges: Range, tolerance: Tolerance, coverage: Coverage) -> Verdict {
   if overcharges.low > tolerance.units { return :reject }
   match coverage {
@@ -27,6 +30,30 @@ pub fn decide(overcharges: Range, tolerance: Tolerance, coverage: Coverage) -> V
     :sample => :sample_more
     :whole_run => :find_records
   }
+}
+
+// Raises the top of the conservative range of overcharges to the cautious bound. So what a lost
+// invoice may hide can keep a run from being accepted, but can't get it rejected.
+pub fn cautious_range(
+  conservative: Range,
+  strata: [Stratum],
+  allowance: Allowance,
+  tail: Tail,
+) -> Range {
+  // With nothing hidden, the evidence is the same, and working out its bound again only costs time.
+  if not strata.any(stratum => stratum.checks.any(check => check.may_hide_overcharge(allowance))) {
+    return conservative
+  }
+
+  cautious = bounds.range(cautious_evidence(strata, allowance), tail)
+  Range { ..conservative, high: max(conservative.high, cautious.high) }
+}
+
+// The evidence on overcharges, if each lost invoice was overcharged by as much as it may have been.
+pub fn cautious_evidence(strata: [Stratum], allowance: Allowance) -> List<Evidence> {
+  claim bounds.found(result) == strata.sum(stratum => at_stake_in(stratum.checks, allowance))
+
+  bounds.gather_by(strata, allowance, check => check.cautious_overcharge(allowance))
 }
 
 // Every round is another chance of a wrong verdict, so the rounds share the risk. They get 1/2,
