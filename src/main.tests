@@ -18,6 +18,22 @@ pub fn with_tool(scene: fn()) {
   scenarios.run(main, autostart: false, files: [("run.csv", run_text().bytes)], scene)
 }
 
+// The text of a run, and the options to draw its first round with.
+data Audit { run: Text, options: Text }
+
+fn Audit.draw(self) -> CommandResult {
+  write_file("run.csv", @run)
+  run_command("draw run.csv audit {@options}")
+}
+
+// Runs a scene that starts with this audit drawn, and its sheet blank.
+fn with_audit(audit: Audit, scene: fn()) {
+  with_tool(() => {
+    expect audit.draw().exit_code == 0
+    scene()
+  })
+}
+
 const draw_command = "draw run.csv audit --size 8 --seed 1 --tolerance 1000 --bands 2"
 
 // The samples and figures that follow from this are the same as before audits had an allowance.
@@ -722,44 +738,47 @@ test "nothing in the cause column changes a report or the next round" (
 }
 
 // Seventy bills of 20.14 to 29.87, ten of 150.00 to 195.00 and one of 5,000.00, largest id first.
-fn run_with_accounts() -> Text {
-  customers = ["Ann Lee", "Bo Okafor", `"Diaz, Carmen"`, "Zoë Hart"]
+fn run_with_customers() -> Text {
+  names = ["Ann Lee", "Bo Okafor", `"Diaz, Carmen"`, "Zoë Hart"]
   var text = "account,invoice,amount,Customer\nAC7081,B081,5000.00,Quayside Haulage\n"
   for at in reverse 1..=80 {
     amount =
       money.Money.units(if at > 70 { 15_000 + 500 * (at - 71) } else { 2000 + 137 * at % 1000 })
-    text.add("AC{7000 + at},B{at.zero_pad(3)},{amount},{customers[at % 4]}\n")
+    text.add("AC{7000 + at},B{at.zero_pad(3)},{amount},{names[at % 4]}\n")
   }
 
   text
 }
 
-// Draws ten of those invoices, and fills in their sheet.
-fn with_sheet(sheet_text: Str, scene: fn()) {
+const customers = Audit {
+  run: run_with_customers(),
+  options: "--size 10 --seed 3 --tolerance 100 --bands 2",
+}
+
+const customers_plan = """
+  Sample:     10 of 81 invoices, from seed 3, in 1 round
+  Very large: 846.95 or more
+  Allowance:  43.37 of error on any invoice, however small
+  Tolerance:  100.00 of overcharges, at 95% confidence
+
+  Band            From        To  Invoices     Total  Drawn
+  1              20.14     29.87        70  1,744.45      5
+  2             150.00    195.00        10  1,725.00      4
+  very large  5,000.00  5,000.00         1  5,000.00      1
+  all                                   81  8,469.45     10
+
+  """
+
+test "draw notes a sample that's too small for the run to be accepted" with scenarios {
   with_tool(() => {
-    write_file("run.csv", run_with_accounts())
-    expect run_command("draw run.csv audit --size 10 --seed 3 --tolerance 100 --bands 2")
-      == CommandResult {
-        stdout: """
-          Sample:     10 of 81 invoices, from seed 3, in 1 round
-          Very large: 846.95 or more
-          Allowance:  43.37 of error on any invoice, however small
-          Tolerance:  100.00 of overcharges, at 95% confidence
+    expect customers.draw() == CommandResult {
+      stdout: """
+        {customers_plan}
+        Enter each invoice's correct amount in audit/sheet-1.csv, even if it was billed correctly.
+        Note: even with no errors, this sample is too small for the run to be accepted. With these bands, it needed about 81.
 
-          Band            From        To  Invoices     Total  Drawn
-          1              20.14     29.87        70  1,744.45      5
-          2             150.00    195.00        10  1,725.00      4
-          very large  5,000.00  5,000.00         1  5,000.00      1
-          all                                   81  8,469.45     10
-
-          Enter each invoice's correct amount in audit/sheet-1.csv, even if it was billed correctly.
-          Note: even with no errors, this sample is too small for the run to be accepted. With these bands, it needed about 81.
-
-          """,
-      }
-
-    write_file("audit/sheet-1.csv", sheet_text)
-    scene()
+        """,
+    }
   })
 }
 
@@ -794,7 +813,8 @@ const one_unchecked = """
   """
 
 test "errors lists the wrong invoices, with the run's other columns" with scenarios {
-  with_sheet(named_causes, () => {
+  with_audit(customers, () => {
+    write_file("audit/sheet-1.csv", named_causes)
     expect run_command("errors run.csv audit") == CommandResult {
       stdout: """
         \u{feff}invoice,billed,correct,overcharged,undercharged,cause,account,Customer
@@ -811,7 +831,8 @@ test "errors lists the wrong invoices, with the run's other columns" with scenar
 }
 
 test "errors says how many invoices are unchecked" with scenarios {
-  with_sheet(one_unchecked, () => {
+  with_audit(customers, () => {
+    write_file("audit/sheet-1.csv", one_unchecked)
     expect run_command("errors run.csv audit") == CommandResult {
       exit_code: 4,
       stdout: """
@@ -896,14 +917,19 @@ test "causes and errors refuse an audit that report would" with scenarios {
 }
 
 test "a sheet with two cause columns has no one cause to show" with scenarios {
-  with_sheet("invoice,billed,correct,cause,Cause\nB011,25.07,20.07,tax,roaming\n", () => {
+  with_audit(customers, () => {
+    write_file(
+      "audit/sheet-1.csv",
+      "invoice,billed,correct,cause,Cause\nB011,25.07,20.07,tax,roaming\n",
+    )
     expect run_command(each("causes audit", "errors run.csv audit"))
       == refused("audit/sheet-1.csv: two columns have the same name, on line 1")
   })
 }
 
 test "causes stops at the amounts while an invoice is unchecked" with scenarios {
-  with_sheet(one_unchecked, () => {
+  with_audit(customers, () => {
+    write_file("audit/sheet-1.csv", one_unchecked)
     expect run_command("causes audit") == CommandResult {
       exit_code: 4,
       stdout: """
@@ -942,24 +968,15 @@ const split_causes = """
   """
 
 test "a bad split is refused by causes, and not by report" with scenarios {
-  with_sheet(split_causes.replace("Tax = 0.5", "tax=0.40"), () => {
+  with_audit(customers, () => {
+    write_file("audit/sheet-1.csv", split_causes.replace("Tax = 0.5", "tax=0.40"))
     expect run_command("causes audit") == refused(
       "audit/sheet-1.csv: line 2: invoice B011: the parts add up to 7.40, but the error is 7.50"
     )
     expect run_command("report audit") == CommandResult {
       exit_code: 3,
       stdout: """
-        Sample:     10 of 81 invoices, from seed 3, in 1 round
-        Very large: 846.95 or more
-        Allowance:  43.37 of error on any invoice, however small
-        Tolerance:  100.00 of overcharges, at 95% confidence
-
-        Band            From        To  Invoices     Total  Drawn
-        1              20.14     29.87        70  1,744.45      5
-        2             150.00    195.00        10  1,725.00      4
-        very large  5,000.00  5,000.00         1  5,000.00      1
-        all                                   81  8,469.45     10
-
+        {customers_plan}
         Overcharges: 4 found, for 91.50
           Whole run     Estimate  Lower     Upper
           Difference      282.50  91.50    549.28
@@ -989,9 +1006,7 @@ test "a bad split is refused by causes, and not by report" with scenarios {
 }
 
 test "causes has nothing to estimate if the whole run was drawn" with scenarios {
-  with_tool(() => {
-    write_file("run.csv", "invoice,amount\n007,2000\nB,5\nC,5\n")
-    _ = run_command("draw run.csv audit --size 3 --seed 1 --tolerance 0")
+  with_audit(audit_of("007,2000\nB,5\nC,5\n", "--size 3 --tolerance 0"), () => {
     write_file(
       "audit/sheet-1.csv",
       "invoice,billed,correct,cause\n'007,2000,500,tax=1;roaming=1499\nB,5,3,\nC,5,5,;\n",
@@ -1016,14 +1031,19 @@ test "causes has nothing to estimate if the whole run was drawn" with scenarios 
 
 test "causes and errors exit with 4 while an invoice is unchecked, even if the run is rejected"
     with scenarios {
-  with_sheet("invoice,billed,correct,cause\nB081,5000,0,tax\nB011,25.07,,tax=\n", () => {
+  with_audit(customers, () => {
+    write_file(
+      "audit/sheet-1.csv",
+      "invoice,billed,correct,cause\nB081,5000,0,tax\nB011,25.07,,tax=\n",
+    )
     expect run_command("report audit").exit_code == 1
     expect run_command(each("causes audit", "errors run.csv audit")).exit_code == 4
   })
 }
 
 test "causes projects each cause over the whole run" with scenarios {
-  with_sheet(named_causes, () => {
+  with_audit(customers, () => {
+    write_file("audit/sheet-1.csv", named_causes)
     expect run_command("causes audit") == CommandResult {
       stdout: """
         Sample:     10 of 81 invoices, from seed 3, in 1 round
@@ -1047,7 +1067,8 @@ test "causes projects each cause over the whole run" with scenarios {
 }
 
 test "causes gives each part of a split to its own cause" with scenarios {
-  with_sheet(split_causes, () => {
+  with_audit(customers, () => {
+    write_file("audit/sheet-1.csv", split_causes)
     expect run_command("causes audit") == CommandResult {
       stdout: """
         Sample:     10 of 81 invoices, from seed 3, in 1 round
@@ -1068,7 +1089,7 @@ test "causes gives each part of a split to its own cause" with scenarios {
   })
 }
 
-const lost_head = """
+const accounts_plan = """
   Sample:     21 of 37 invoices, from seed 4, in 1 round
   Very large: 197.86 or more
   Allowance:  48.75 of error on any invoice, however small
@@ -1108,31 +1129,37 @@ const one_lost = """
 
   """
 
-// Draws 21 from 24 bills of 20.50 to 32.00, 12 of 80.00 to 107.50 and one of 2,400.00, and fills in
-// their sheet.
-fn with_lost_sheet(sheet_text: Str, scene: fn()) {
+// 24 bills of 20.50 to 32.00, 12 of 80.00 to 107.50 and one of 2,400.00.
+fn run_with_accounts() -> Text {
   var text = "invoice,account,amount\n"
   for at in 1..=36 {
     cents = if at <= 24 { 2000 + 50 * at } else { 8000 + 250 * (at - 25) }
     text.add("B{at.zero_pad(2)},AC{100 + at},{money.Money.units(cents)}\n")
   }
 
-  with_tool(() => {
-    write_file("run.csv", "{text}B37,AC137,2400.00\n")
-    expect run_command("draw run.csv audit --size 21 --seed 4 --tolerance 1000") == CommandResult {
-      stdout: "{lost_head}\nEnter each invoice's correct amount in audit/sheet-1.csv, even if it was billed correctly.\n",
-    }
+  "{text}B37,AC137,2400.00\n"
+}
 
-    write_file("audit/sheet-1.csv", sheet_text)
-    scene()
+const accounts = Audit { run: run_with_accounts(), options: "--size 21 --seed 4 --tolerance 1000" }
+
+test "draw has no note if a clean sample would get the run accepted" with scenarios {
+  with_tool(() => {
+    expect accounts.draw() == CommandResult {
+      stdout: """
+        {accounts_plan}
+        Enter each invoice's correct amount in audit/sheet-1.csv, even if it was billed correctly.
+
+        """,
+    }
   })
 }
 
 test "report counts a lost invoice as wholly overcharged, and says so" with scenarios {
-  with_lost_sheet(one_lost, () => {
+  with_audit(accounts, () => {
+    write_file("audit/sheet-1.csv", one_lost)
     expect run_command("report audit") == CommandResult {
       stdout: """
-        {lost_head}
+        {accounts_plan}
         Lost: 1 invoice, counted as overcharged by 95.00
 
         Overcharges: 2 found, for 100.00
@@ -1167,11 +1194,12 @@ test "report counts a lost invoice as wholly overcharged, and says so" with scen
 }
 
 test "lost invoices can get a run rejected" with scenarios {
-  with_lost_sheet(one_lost.replace("2400.00,2400.00", "2400.00, LOST "), () => {
+  with_audit(accounts, () => {
+    write_file("audit/sheet-1.csv", one_lost.replace("2400.00,2400.00", "2400.00, LOST "))
     expect run_command("report audit") == CommandResult {
       exit_code: 1,
       stdout: """
-        {lost_head}
+        {accounts_plan}
         Lost: 2 invoices, counted as overcharged by 2,495.00
 
         Overcharges: 3 found, for 2,500.00
@@ -1206,35 +1234,35 @@ test "lost invoices can get a run rejected" with scenarios {
 }
 
 test "report waits for a blank invoice, and not for a lost one" with scenarios {
-  with_lost_sheet(
-    one_lost.replace("21.00,21.00", "21.00,").replace("lost,roaming=1.00; tax=", "Lost,"),
-    () => {
-      expect run_command("report audit") == CommandResult {
-        exit_code: 4,
-        stdout: """
-          {lost_head}
-          Lost: 1 invoice, counted as overcharged by 95.00
+  filled = one_lost.replace("21.00,21.00", "21.00,").replace("lost,roaming=1.00; tax=", "Lost,")
+  with_audit(accounts, () => {
+    write_file("audit/sheet-1.csv", filled)
+    expect run_command("report audit") == CommandResult {
+      exit_code: 4,
+      stdout: """
+        {accounts_plan}
+        Lost: 1 invoice, counted as overcharged by 95.00
 
-          Unchecked: B02
-          There are no estimates or upper bounds until every drawn invoice is checked.
+        Unchecked: B02
+        There are no estimates or upper bounds until every drawn invoice is checked.
 
-          Overcharges so far: 2 found, for 100.00
-          Undercharges so far: 1 found, for 2.00
+        Overcharges so far: 2 found, for 100.00
+        Undercharges so far: 1 found, for 2.00
 
-          Verdict: FINISH CHECKING
-          No correct amount has been entered for 1 invoice.
+        Verdict: FINISH CHECKING
+        No correct amount has been entered for 1 invoice.
 
-          """,
-      }
-    },
-  )
+        """,
+    }
+  })
 }
 
 test "an invoice whose records turn up is like any other" with scenarios {
-  with_lost_sheet(one_lost.replace("lost,roaming=1.00; tax=", "92.00,roaming"), () => {
+  with_audit(accounts, () => {
+    write_file("audit/sheet-1.csv", one_lost.replace("lost,roaming=1.00; tax=", "92.00,roaming"))
     expect run_command("report audit") == CommandResult {
       stdout: """
-        {lost_head}
+        {accounts_plan}
         Overcharges: 2 found, for 8.00
           Whole run     Estimate  Lower   Upper
           Difference       15.60   8.00   35.10
@@ -1267,7 +1295,8 @@ test "an invoice whose records turn up is like any other" with scenarios {
 }
 
 test "report refuses a word that's nearly lost" with scenarios {
-  with_lost_sheet(one_lost.replace("lost,roaming=1.00; tax=", "lost?,"), () => {
+  with_audit(accounts, () => {
+    write_file("audit/sheet-1.csv", one_lost.replace("lost,roaming=1.00; tax=", "lost?,"))
     expect run_command("report audit")
       == refused(`audit/sheet-1.csv: line 16: "lost?" isn't an amount such as 1234.50`)
   })
@@ -1276,7 +1305,8 @@ test "report refuses a word that's nearly lost" with scenarios {
 test "errors leaves a lost invoice off the list, and says so" with scenarios {
   (correct, exit_code, warning): (Str, u8, Str) =
     each(("21.00", 0, ""), ("", 4, "billing-audit: 1 invoice unchecked, so more may be wrong\n"))
-  with_lost_sheet(one_lost.replace("21.00,21.00", "21.00,{correct}"), () => {
+  with_audit(accounts, () => {
+    write_file("audit/sheet-1.csv", one_lost.replace("21.00,21.00", "21.00,{correct}"))
     expect run_command("errors run.csv audit") == CommandResult {
       exit_code,
       stdout: """
@@ -1291,7 +1321,8 @@ test "errors leaves a lost invoice off the list, and says so" with scenarios {
 }
 
 test "extend doesn't replace a lost invoice" with scenarios {
-  with_lost_sheet(one_lost, () => {
+  with_audit(accounts, () => {
+    write_file("audit/sheet-1.csv", one_lost)
     expect run_command("extend run.csv audit --size 25").exit_code == 0
     added = ids_on_sheet(2)
     expect added.words().count() == 4 and not added.contains("B31")
@@ -1303,7 +1334,8 @@ test "extend doesn't replace a lost invoice" with scenarios {
 }
 
 test "causes puts a lost invoice under (lost), and ignores its bad split" with scenarios {
-  with_lost_sheet(one_lost, () => {
+  with_audit(accounts, () => {
+    write_file("audit/sheet-1.csv", one_lost)
     expect run_command("causes audit") == CommandResult {
       stdout: """
         Sample:     21 of 37 invoices, from seed 4, in 1 round
@@ -1325,9 +1357,7 @@ test "causes puts a lost invoice under (lost), and ignores its bad split" with s
 }
 
 test "a lost credit hides no overcharge, and a lost zero bill adds a cent" with scenarios {
-  with_tool(() => {
-    write_file("run.csv", "invoice,amount\nA,50\nB,-30\nC,0\n")
-    _ = run_command("draw run.csv audit --size 3 --seed 1 --tolerance 1000")
+  with_audit(audit_of("A,50\nB,-30\nC,0\n", "--size 3 --tolerance 1000"), () => {
     write_file("audit/sheet-1.csv", "invoice,billed,correct\nA,50,lost\nB,-30,lost\nC,0,lost\n")
     (code, text) = report()
     expect code == 0 and text.starts_with("Lost: 3 invoices, counted as overcharged by 50.01\n")
@@ -1362,16 +1392,12 @@ fn numbered(prefix: Str, count: Size, amounts: [Str]) -> Text {
     .join("")
 }
 
-fn with_audit(run_rows: Str, options: Str, scene: fn()) {
-  with_tool(() => {
-    write_file("run.csv", "invoice,amount\n{run_rows}")
-    expect run_command("draw run.csv audit --seed 1 {options}").exit_code == 0
-    scene()
-  })
+fn audit_of(run_rows: Str, options: Str) -> Audit {
+  Audit { run: "invoice,amount\n{run_rows}", options: "--seed 1 {options}" }
 }
 
 test "one error in 300 is a rate of 0.34%, and 21 are exactly 7.00%" with scenarios {
-  with_audit(numbered("I", 400, ["50"]), "--size 300 --tolerance 1000", () => {
+  with_audit(audit_of(numbered("I", 400, ["50"]), "--size 300 --tolerance 1000"), () => {
     listed = ids_on_sheet(1)
     ids = listed.words().list()
     fill_in("audit/sheet-1.csv", [(ids[0], "45")] + ids[1..22].map(id => (id, "51")))
@@ -1418,14 +1444,15 @@ test "one error in 300 is a rate of 0.34%, and 21 are exactly 7.00%" with scenar
 }
 
 test "one error in 250 is a rate of exactly 0.40%" with scenarios {
-  with_audit(numbered("I", 400, ["50"]), "--size 250 --tolerance 1000", () => {
+  with_audit(audit_of(numbered("I", 400, ["50"]), "--size 250 --tolerance 1000"), () => {
     fill_in("audit/sheet-1.csv", [(ids_on_sheet(1).cut(' ').0, each("45", "55"))])
     expect report().1.contains("Error rate       0.40%")
   })
 }
 
 test "losing a large credit doesn't get a bad run accepted" with scenarios {
-  with_audit("C,-20000\n{numbered("I", 1000, ["50"])}", "--size 100 --tolerance 5000", () => {
+  run_rows = "C,-20000\n{numbered("I", 1000, ["50"])}"
+  with_audit(audit_of(run_rows, "--size 100 --tolerance 5000"), () => {
     fill_in("audit/sheet-1.csv", [("C", "-30000")])
     expect report().0 == 1
 
@@ -1476,7 +1503,7 @@ test "losing a large credit doesn't get a bad run accepted" with scenarios {
 
 test "a whole run with a lost invoice isn't said to be checked, or free of overcharges"
     with scenarios {
-  with_audit("A,50\nB,50\nC,-10\n", "--size 3 --tolerance 100", () => {
+  with_audit(audit_of("A,50\nB,50\nC,-10\n", "--size 3 --tolerance 100"), () => {
     fill_in("audit/sheet-1.csv", [("C", "lost")])
     expect run_command("report audit") == CommandResult {
       stdout: """
@@ -1507,7 +1534,7 @@ test "a whole run with a lost invoice isn't said to be checked, or free of overc
 }
 
 test "a whole run that a lost invoice holds back is between the bounds" with scenarios {
-  with_audit("A,50\nB,50\nC,-10\n", "--size 3 --tolerance 5", () => {
+  with_audit(audit_of("A,50\nB,50\nC,-10\n", "--size 3 --tolerance 5"), () => {
     fill_in("audit/sheet-1.csv", [("C", "lost")])
     expect run_command("report audit") == CommandResult {
       exit_code: 4,
@@ -1538,17 +1565,12 @@ test "a whole run that a lost invoice holds back is between the bounds" with sce
   })
 }
 
-// Draws 100 from 900 bills of 50.00 and 100 zero bills, and loses these.
-fn with_lost_zero_bills(ids: [Str], scene: fn()) {
-  run_rows = numbered("I", 900, ["50"]) + numbered("Z", 100, ["0"])
-  with_audit(run_rows, "--size 100 --tolerance 3000", () => {
-    fill_in("audit/sheet-1.csv", ids.map(id => (id, "lost")))
-    scene()
-  })
-}
+const tenth_zero =
+  audit_of(numbered("I", 900, ["50"]) + numbered("Z", 100, ["0"]), "--size 100 --tolerance 3000")
 
 test "a lost zero bill counts as overcharged by 0.01, and isn't waited for" with scenarios {
-  with_lost_zero_bills(["Z00087"], () => {
+  with_audit(tenth_zero, () => {
+    fill_in("audit/sheet-1.csv", [("Z00087", "lost")])
     expect run_command("report audit") == CommandResult {
       stdout: """
         Sample:     100 of 1,000 invoices, from seed 1, in 1 round
@@ -1611,7 +1633,8 @@ test "a lost zero bill counts as overcharged by 0.01, and isn't waited for" with
 }
 
 test "an acceptance that lost invoices hold back gets a size that would decide it" with scenarios {
-  with_lost_zero_bills(["Z00076", "Z00087"], () => {
+  with_audit(tenth_zero, () => {
+    fill_in("audit/sheet-1.csv", [("Z00076", "lost"), ("Z00087", "lost")])
     expect run_command("report audit") == CommandResult {
       exit_code: 3,
       stdout: """
@@ -1656,7 +1679,8 @@ test "an acceptance that lost invoices hold back gets a size that would decide i
 }
 
 test "no size is promised if not even the whole run would decide" with scenarios {
-  with_audit(numbered("I", 20_000, ["1", "100"]), "--size 100 --tolerance 40000", () => {
+  run_rows = numbered("I", 20_000, ["1", "100"])
+  with_audit(audit_of(run_rows, "--size 100 --tolerance 40000"), () => {
     lost = List.filled_by(1000, at => "I{(20 * at + 1).zero_pad(5)}")
     fill_in("audit/sheet-1.csv", lost.map(id => (id[..], "lost")))
     expect run_command("report audit") == CommandResult {
