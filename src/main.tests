@@ -144,6 +144,15 @@ fn report() -> (Int, Text) {
   (Int(result.exit_code), result.stdout.split_text("\n\n").list()[2..].join("\n\n"))
 }
 
+// What the report says under its estimates.
+pub fn footnote(confidence: Str = "95") -> Text {
+  """
+    Bounds are two-sided, at {confidence}% confidence. The difference and ratio bounds are too narrow
+    when errors are few, so the verdict uses the conservative ones. Those assume that no unseen
+    error is larger than the allowance, or its band's largest invoice or error if that's more.
+    """
+}
+
 test "report keeps overcharges and undercharges apart" with scenarios {
   with_tool(() => {
     _ = run_command(draw_without_allowance)
@@ -171,9 +180,7 @@ test "report keeps overcharges and undercharges apart" with scenarios {
             Difference    139.00  39.24  238.76
             Ratio         140.74  41.50  239.97
 
-          Bounds are two-sided, at 95% confidence. The difference and ratio bounds are too narrow
-          when errors are few, so the verdict uses the conservative ones. Those assume that no unseen
-          error is larger than the allowance, or its band's largest invoice or error if that's more.
+          {footnote()}
 
           Verdict: SAMPLE MORE
           Overcharges are between 130.00 and 2,724.87, so they could be on either side of the tolerance of 1,000.00.
@@ -551,9 +558,7 @@ test "the allowance decides the cuts, the shares, the bounds and the suggested s
           Difference    167.73  -139.99  475.45
           Ratio         223.77   -88.17  535.70
 
-        Bounds are two-sided, at 95% confidence. The difference and ratio bounds are too narrow
-        when errors are few, so the verdict uses the conservative ones. Those assume that no unseen
-        error is larger than the allowance, or its band's largest invoice or error if that's more.
+        {footnote()}
 
         Verdict: SAMPLE MORE
         Overcharges are between 45.00 and 1,112.59, so they could be on either side of the tolerance of 600.00.
@@ -615,9 +620,7 @@ test "if every ordinary bill is zero, the allowance is the very large amount" wi
             Undercharges: none found, which doesn't show that there are none
               They could affect up to 50.00% of invoices, and come to as much as 100.02.
 
-            Bounds are two-sided, at 95% confidence. The difference and ratio bounds are too narrow
-            when errors are few, so the verdict uses the conservative ones. Those assume that no unseen
-            error is larger than the allowance, or its band's largest invoice or error if that's more.
+            {footnote()}
 
             Verdict: SAMPLE MORE
             Overcharges are between 0.00 and 100.02, so they could be on either side of the tolerance of 0.00.
@@ -666,9 +669,7 @@ test "an earlier audit, or one with an allowance of 0, has the samples and figur
         Undercharges: none found, which doesn't show that there are none
           They could affect up to 68.52% of invoices, and come to as much as 442.67.
 
-        Bounds are two-sided, at 95% confidence. The difference and ratio bounds are too narrow
-        when errors are few, so the verdict uses the conservative ones. Those assume that no unseen
-        error is larger than the allowance, or its band's largest invoice or error if that's more.
+        {footnote()}
 
         Verdict: ACCEPT
         Overcharges are at most 442.67, which is within the tolerance of 600.00.
@@ -992,9 +993,7 @@ test "a bad split is refused by causes, and not by report" with scenarios {
           Difference    282.50  15.72  549.28
           Ratio         281.38  13.36  549.39
 
-        Bounds are two-sided, at 95% confidence. The difference and ratio bounds are too narrow
-        when errors are few, so the verdict uses the conservative ones. Those assume that no unseen
-        error is larger than the allowance, or its band's largest invoice or error if that's more.
+        {footnote()}
 
         Verdict: SAMPLE MORE
         Overcharges are between 95.72 and 2,686.49, so they could be on either side of the tolerance of 100.00.
@@ -1181,9 +1180,7 @@ test "report counts a lost invoice as wholly overcharged, and says so" with scen
           Difference    123.60  23.70  223.50
           Ratio         122.64  22.48  222.79
 
-        Bounds are two-sided, at 95% confidence. The difference and ratio bounds are too narrow
-        when errors are few, so the verdict uses the conservative ones. Those assume that no unseen
-        error is larger than the allowance, or its band's largest invoice or error if that's more.
+        {footnote()}
 
         Verdict: ACCEPT
         Overcharges are at most 710.34, which is within the tolerance of 1,000.00.
@@ -1221,9 +1218,7 @@ test "lost invoices can get a run rejected" with scenarios {
           Difference  2,523.60  2,423.70  2,623.50
           Ratio       2,522.64  2,422.48  2,622.79
 
-        Bounds are two-sided, at 95% confidence. The difference and ratio bounds are too narrow
-        when errors are few, so the verdict uses the conservative ones. Those assume that no unseen
-        error is larger than the allowance, or its band's largest invoice or error if that's more.
+        {footnote()}
 
         Verdict: REJECT
         Overcharges are at least 2,500.00, which is above the tolerance of 1,000.00.
@@ -1282,9 +1277,7 @@ test "an invoice whose records turn up is like any other" with scenarios {
           Difference     13.20  -6.45  32.85
           Ratio          13.10  -6.64  32.83
 
-        Bounds are two-sided, at 95% confidence. The difference and ratio bounds are too narrow
-        when errors are few, so the verdict uses the conservative ones. Those assume that no unseen
-        error is larger than the allowance, or its band's largest invoice or error if that's more.
+        {footnote()}
 
         Verdict: ACCEPT
         Overcharges are at most 504.41, which is within the tolerance of 1,000.00.
@@ -1431,9 +1424,7 @@ test "one error in 300 is a rate of 0.34%, and 21 are exactly 7.00%" with scenar
           Difference    -21.33  -30.16  -12.50
           Ratio         -21.33  -30.16  -12.50
 
-        Bounds are two-sided, at 95% confidence. The difference and ratio bounds are too narrow
-        when errors are few, so the verdict uses the conservative ones. Those assume that no unseen
-        error is larger than the allowance, or its band's largest invoice or error if that's more.
+        {footnote()}
 
         Verdict: ACCEPT
         Overcharges are at most 258.48, which is within the tolerance of 1,000.00.
@@ -1487,9 +1478,7 @@ test "losing a large credit doesn't get a bad run accepted" with scenarios {
           Difference  -20,000.00    n/a    n/a
           Ratio       -20,000.00    n/a    n/a
 
-        Bounds are two-sided, at 95% confidence. The difference and ratio bounds are too narrow
-        when errors are few, so the verdict uses the conservative ones. Those assume that no unseen
-        error is larger than the allowance, or its band's largest invoice or error if that's more.
+        {footnote()}
 
         Verdict: SAMPLE MORE
         A lost invoice may have been overcharged by its own size, or by the allowance if that's more.
@@ -1599,9 +1588,7 @@ test "a lost zero bill counts as overcharged by 0.01, and isn't waited for" with
           Difference      0.10  -0.09   0.29
           Ratio           0.10  -0.09   0.29
 
-        Bounds are two-sided, at 95% confidence. The difference and ratio bounds are too narrow
-        when errors are few, so the verdict uses the conservative ones. Those assume that no unseen
-        error is larger than the allowance, or its band's largest invoice or error if that's more.
+        {footnote()}
 
         Verdict: ACCEPT
         A lost invoice may have been overcharged by its own size, or by the allowance if that's more.
@@ -1664,9 +1651,7 @@ test "an acceptance that lost invoices hold back gets a size that would decide i
           Difference      0.20  -0.06   0.46
           Ratio           0.20  -0.07   0.48
 
-        Bounds are two-sided, at 95% confidence. The difference and ratio bounds are too narrow
-        when errors are few, so the verdict uses the conservative ones. Those assume that no unseen
-        error is larger than the allowance, or its band's largest invoice or error if that's more.
+        {footnote()}
 
         Verdict: SAMPLE MORE
         A lost invoice may have been overcharged by its own size, or by the allowance if that's more.
@@ -1713,9 +1698,7 @@ test "no size is promised if not even the whole run would decide" with scenarios
           Difference  1,176.47  65.36  2,287.59
           Ratio       1,176.47  65.36  2,287.59
 
-        Bounds are two-sided, at 95% confidence. The difference and ratio bounds are too narrow
-        when errors are few, so the verdict uses the conservative ones. Those assume that no unseen
-        error is larger than the allowance, or its band's largest invoice or error if that's more.
+        {footnote()}
 
         Verdict: SAMPLE MORE
         A lost invoice may have been overcharged by its own size, or by the allowance if that's more.

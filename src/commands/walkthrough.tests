@@ -1,6 +1,6 @@
 // Follows one audit through all its rounds, with everything that's printed on the way.
 import server/scenarios { CommandResult, run_command, write_file }
-import ../main { refused, with_tool }
+import ../main { footnote, refused, with_tool }
 import ../money { Money }
 
 // Thirty bills of 20.50 to 35.00, eight of 120.00 to 155.00, one of 500.00 and a credit of 900.00.
@@ -180,9 +180,7 @@ test "an audit is drawn, checked and extended until it holds the whole run" with
           Difference     43.21  16.14  70.29
           Ratio          43.12  15.26  70.98
 
-        Bounds are two-sided, at 96.66% confidence. The difference and ratio bounds are too narrow
-        when errors are few, so the verdict uses the conservative ones. Those assume that no unseen
-        error is larger than the allowance, or its band's largest invoice or error if that's more.
+        {footnote(confidence: "96.66")}
 
         Verdict: ACCEPT
         Overcharges are at most 510.96, which is within the tolerance of 700.00.
