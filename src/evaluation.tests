@@ -1,11 +1,7 @@
 import ./billing { Run }
 import ./money { Money }
 import ./plan { Request, Terms }
-import ./samples { phone_bills, run_of, terms }
-
-fn checked(audit: Plan, correct: fn(Invoice) -> Amount) -> Corrections {
-  Map.of(audit.drawn, invoice => (invoice.id, Entry.amount(correct(invoice))))
-}
+import ./samples { all_correct, all_lost, checked, phone_bills, run_of, terms }
 
 fn audit_with_tolerance(tolerance: Money, allowance: Allowance? = none) -> Plan {
   plan.draw(phone_bills(5000), Terms { ..terms, tolerance }, Request { size: 200, allowance })
@@ -19,13 +15,13 @@ test "a clean sample is accepted only if it's large enough for the tolerance" {
     (10_000, none, :sample_more),
   )
   audit = audit_with_tolerance(tolerance, allowance)
-  expect evaluate(audit, checked(audit, invoice => invoice.amount)).verdict == expected
+  expect evaluate(audit, all_correct(audit)).verdict == expected
 }
 
 test "one unchecked invoice withholds the estimates and the acceptance" {
   audit = audit_with_tolerance(1_000_000)
   skipped = audit.drawn[each(0, 100, 199)]
-  var corrections = checked(audit, invoice => invoice.amount)
+  var corrections = all_correct(audit)
   _ = corrections.swap_remove(skipped.id)
   result = evaluate(audit, corrections)
   expect result.verdict == :finish_checking and result.projections is none
@@ -303,7 +299,7 @@ test "a lost bill or credit gives the figures that 0.00 would" (errors: [i16?; 8
 test "a lost zero bill doesn't count as correct, even with no allowance" {
   (tolerance, expected): (Money, Verdict) = each((0, :reject), (0.01, :accept))
   audit = plan.draw(run_of([0]), Terms { ..terms, tolerance }, Request { size: 1, allowance: 0 })
-  result = evaluate(audit, Map.of(audit.drawn, invoice => (invoice.id, Entry.lost)))
+  result = evaluate(audit, all_lost(audit))
   expect result.overcharges == Found { count: 1, cents: 1, run_at_least: 1 }
   expect result.unchecked.is_empty() and result.cautious_bound == 1 and result.verdict == expected
 }
@@ -347,6 +343,5 @@ test "a lost bill needs room in the tolerance for itself or the allowance, which
   )
   request = Request { size: 1, allowance: 40 }
   audit = plan.draw(run_of([billed]), Terms { ..terms, tolerance }, request)
-  expect evaluate(audit, Map.of(audit.drawn, invoice => (invoice.id, Entry.lost))).verdict
-    == expected
+  expect evaluate(audit, all_lost(audit)).verdict == expected
 }

@@ -1,6 +1,6 @@
 import ./money { Amount, Money }
 import ./plan { Request, Terms }
-import ./samples { phone_bills, run_of, terms }
+import ./samples { all_correct, checked, phone_bills, run_of, terms }
 
 fn audit(tolerance: Money, size: Int = 100) -> Plan {
   plan.draw(phone_bills(5000), Terms { ..terms, tolerance }, Request { size })
@@ -8,8 +8,8 @@ fn audit(tolerance: Money, size: Int = 100) -> Plan {
 
 // The findings when every invoice is overcharged by this many hundredths.
 fn findings(plan: Plan, percent: Int) -> Evaluation {
-  corrections = Map.of(plan.drawn, invoice => {
-    (invoice.id, Entry.amount(invoice.amount - (invoice.magnitude() * percent).div(100, :down)))
+  corrections = checked(plan, invoice => {
+    invoice.amount - (invoice.magnitude() * percent).div(100, :down)
   })
 
   evaluation.evaluate(plan, corrections)
@@ -65,7 +65,7 @@ test "a sample that's too small to accept is noticed before anyone checks it" {
 test "a lost very large credit needs the size that a clean run would, with that much less room" {
   run = run_of([-20_000] + List.filled(1000, Amount(50)))
   first = plan.draw(run, Terms { ..terms, tolerance: 21_000 }, Request { size: 100 })
-  var corrections = Map.of(first.drawn, invoice => (invoice.id, Entry.amount(invoice.amount)))
+  var corrections = all_correct(first)
   corrections["N00000"] = :lost
   size = size_to_decide(first, evaluation.evaluate(first, corrections))
 
@@ -85,7 +85,7 @@ test "there's no size just if the tolerance is from the ordinary total to below 
   )
   request = Request { size: 30, allowance: 3 }
   first = plan.draw(run_of(List.filled(100, 1)), Terms { ..terms, tolerance }, request)
-  var corrections = Map.of(first.drawn, invoice => (invoice.id, Entry.amount(invoice.amount)))
+  var corrections = all_correct(first)
   corrections[first.drawn[0].id] = entry
   expect size_to_decide(first, evaluation.evaluate(first, corrections))
     == if has_size { some(100) } else { none }

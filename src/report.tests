@@ -2,14 +2,13 @@ import ./bands { Allowance }
 import ./evaluation { Corrections, Entry }
 import ./money { Amount, Money }
 import ./plan { Request, Terms }
-import ./samples { run_of, terms }
+import ./samples { all_correct, all_lost, checked, run_of, terms }
 
 // One invoice in 25,000 is 0.004%, which would be 0.00% if it were rounded to the nearest.
 test "a rate that could be a single invoice isn't shown as zero" {
   run = run_of(List.filled(25_000, 10))
   audit = plan.draw(run, terms, Request { size: 24_999 })
-  var corrections: Corrections =
-    Map.of(audit.drawn, invoice => (invoice.id, Entry.amount(invoice.amount)))
+  var corrections = all_correct(audit)
   clean = describe_evaluation(audit, evaluation.evaluate(audit, corrections))
   expect clean.count("They could affect up to 0.01% of invoices, and come to as much as 10.00.")
     == 2
@@ -23,11 +22,10 @@ test "a rate that could be a single invoice isn't shown as zero" {
 test "the report says when only lost small bills keep a run from being accepted" {
   run = run_of(List.filled(100, 1))
   audit = plan.draw(run, Terms { ..terms, tolerance: 3700 }, Request { size: 10, allowance: 40 })
-  zeros = Map.of(audit.drawn, invoice => (invoice.id, Entry.amount(0)))
+  zeros = checked(audit, _ => 0)
   expect evaluation.evaluate(audit, zeros).verdict == :accept
 
-  lost = Map.of(audit.drawn, invoice => (invoice.id, Entry.lost))
-  expect describe_verdict(audit, evaluation.evaluate(audit, lost)) == """
+  expect describe_verdict(audit, evaluation.evaluate(audit, all_lost(audit))) == """
     Verdict: SAMPLE MORE
     A lost invoice may have been overcharged by its own size, or by the allowance if that's more.
     Overcharges are between 47.95 and 4,000.00, so they could be on either side of the tolerance of 3,700.00.

@@ -1,9 +1,10 @@
-// Made-up billing runs, for the other modules' tests.
+// Made-up billing runs and entries, for the other modules' tests.
 import random
 import ./bands { Band }
 import ./billing { Invoice, Run }
+import ./evaluation { Corrections, Entry }
 import ./money { Amount, Money }
-import ./plan { Terms }
+import ./plan { Plan, Terms }
 import ./strata { Check, Stratum }
 
 pub const terms = Terms { seed: 7, tolerance: 1000, confidence: 95 }
@@ -22,6 +23,17 @@ pub fn phone_bills(count: Size) -> Run {
   }
 
   run_of(amounts)
+}
+
+// The entries if each drawn invoice should have had the amount that `correct` gives.
+pub fn checked(audit: Plan, correct: fn(Invoice) -> Amount) -> Corrections {
+  Map.of(audit.drawn, invoice => (invoice.id, Entry.amount(correct(invoice))))
+}
+
+pub fn all_correct(audit: Plan) -> Corrections { checked(audit, invoice => invoice.amount) }
+
+pub fn all_lost(audit: Plan) -> Corrections {
+  Map.of(audit.drawn, invoice => (invoice.id, Entry.lost))
 }
 
 // A band of `count` invoices, with a sample that's given as pairs of billed and correct amounts.
