@@ -4,43 +4,18 @@ import server/scenarios {
   CommandResult, check_all_or_nothing, check_concurrent, read_file, remove_file, run_command,
   write_file,
 }
+import ./commands/audits {
+  accounts, accounts_plan, audit_of, customers, customers_plan, draw_command,
+  draw_without_allowance, named_causes, numbered, one_lost, one_unchecked, run_text, tenth_zero,
+}
+import ./commands/helpers {
+  fill_in, footnote, ids_on_sheet, listed_on_sheets, refused, report, with_audit, without_checksum,
+}
 import ./money
 
-// Thirty bills of 10.00 to 39.00, nine of 300.00 to 380.00 and one of 5,000.00.
-fn run_text() -> Text {
-  var text = "invoice,amount\nbig,5000\n"
-  for at in 0..30 { text.add("s{at},{10 + at}\n") }
-  for at in 0..9 { text.add("m{at},{300 + 10 * at}\n") }
-  text
-}
-
+// Runs a scene on a machine that has `run_text` in run.csv. Only this file can name main.
 pub fn with_tool(scene: fn()) {
   scenarios.run(main, autostart: false, files: [("run.csv", run_text().bytes)], scene)
-}
-
-// The text of a run, and the options to draw its first round with.
-data Audit { run: Text, options: Text }
-
-fn Audit.draw(self) -> CommandResult {
-  write_file("run.csv", @run)
-  run_command("draw run.csv audit {@options}")
-}
-
-// Runs a scene that starts with this audit drawn, and its sheet blank.
-fn with_audit(audit: Audit, scene: fn()) {
-  with_tool(() => {
-    expect audit.draw().exit_code == 0
-    scene()
-  })
-}
-
-const draw_command = "draw run.csv audit --size 8 --seed 1 --tolerance 1000 --bands 2"
-
-// The samples and figures that follow from this are the same as before audits had an allowance.
-const draw_without_allowance = "{draw_command} --allowance 0"
-
-pub fn refused(message: Str) -> CommandResult {
-  CommandResult { exit_code: 2, stderr: "billing-audit: {message}\n" }
 }
 
 test "draw prints the bands and writes a sheet" with scenarios {
@@ -123,34 +98,6 @@ test "draw says what's wrong with its input" with scenarios {
     expect run_command("{draw_command} --confidence 100").stderr.contains("below 100")
     expect read_file("audit/plan.json") is none
   })
-}
-
-// Fills in a sheet, with the billed amount for each invoice that isn't among the `changes`. It
-// leaves out the `cause` column, as the earliest sheets did.
-fn fill_in(path: Str, changes: [(Str, Str)] = []) {
-  blank = read_file(path) else panic("the sheet was written")
-  var filled = "invoice,billed,correct\n"
-  for cells in csv.rows(blank, ',')[1..] {
-    correct = changes.first_where(change => change.0 == cells[0])?.1 else cells[1]
-    filled.add("{cells[0]},{cells[1]},{correct}\n")
-  }
-
-  write_file(path, filled)
-}
-
-// Returns the report's exit code, and what follows its table of bands.
-fn report() -> (Int, Text) {
-  result = run_command("report audit")
-  (Int(result.exit_code), result.stdout.split_text("\n\n").list()[2..].join("\n\n"))
-}
-
-// What the report says under its estimates.
-pub fn footnote(confidence: Str = "95") -> Text {
-  """
-    Bounds are two-sided, at {confidence}% confidence. The difference and ratio bounds are too narrow
-    when errors are few, so the verdict uses the conservative ones. Those assume that no unseen
-    error is larger than the allowance, or its band's largest invoice or error if that's more.
-    """
 }
 
 test "report keeps overcharges and undercharges apart" with scenarios {
@@ -318,20 +265,6 @@ test "extend adds a sheet, and the report waits for it" with scenarios {
   })
 }
 
-// The ids and amounts on these rounds' sheets, as someone who opens them would find them.
-fn listed_on_sheets(rounds: Int) -> List<(Text, Text)> {
-  var listed = List<(Text, Text)>()
-  for round in 1..=rounds {
-    text = read_file("audit/sheet-{round}.csv") else panic("each round has a sheet")
-    for cells in csv.rows(text, ',')[1..] {
-      expect cells[2..] == ["", ""]
-      listed.push((csv.unescape_formula(cells[0]), cells[1]))
-    }
-  }
-
-  listed.sorted()
-}
-
 type SampleSize = Int where 1 <= it <= 46
 
 test "the sheets list the sample once each, whichever extensions are asked for" (
@@ -446,11 +379,6 @@ test "a seed gives the same second round in every release" with scenarios {
   })
 }
 
-// The plan as it was saved before plans had checksums.
-fn without_checksum(saved: Str) -> Text {
-  saved.lines().filter(line => not line.contains(`"checksum"`)).join("\n")
-}
-
 test "extend doesn't draw an invoice again if its id was damaged in the plan" with scenarios {
   with_tool(() => {
     _ = run_command(draw_command)
@@ -498,11 +426,6 @@ fn run_with_zero_bills() -> Text {
 }
 
 const draw_zero_bills = "draw run.csv audit --size 17 --seed 7 --tolerance 600 --bands 3"
-
-fn ids_on_sheet(round: Int) -> Text {
-  text = read_file("audit/sheet-{round}.csv") else panic("the sheet was written")
-  csv.rows(text, ',')[1..].map(cells => cells[0]).join(" ")
-}
 
 test "the allowance decides the cuts, the shares, the bounds and the suggested sizes"
     with scenarios {
@@ -738,38 +661,6 @@ test "nothing in the cause column changes a report or the next round" (
   })
 }
 
-// Seventy bills of 20.14 to 29.87, ten of 150.00 to 195.00 and one of 5,000.00, largest id first.
-fn run_with_customers() -> Text {
-  names = ["Ann Lee", "Bo Okafor", `"Diaz, Carmen"`, "Zoë Hart"]
-  var text = "account,invoice,amount,Customer\nAC7081,B081,5000.00,Quayside Haulage\n"
-  for at in reverse 1..=80 {
-    amount =
-      money.Money.units(if at > 70 { 15_000 + 500 * (at - 71) } else { 2000 + 137 * at % 1000 })
-    text.add("AC{7000 + at},B{at.zero_pad(3)},{amount},{names[at % 4]}\n")
-  }
-
-  text
-}
-
-const customers = Audit {
-  run: run_with_customers(),
-  options: "--size 10 --seed 3 --tolerance 100 --bands 2",
-}
-
-const customers_plan = """
-  Sample:     10 of 81 invoices, from seed 3, in 1 round
-  Very large: 846.95 or more
-  Allowance:  43.37 of error on any invoice, however small
-  Tolerance:  100.00 of overcharges, at 95% confidence
-
-  Band            From        To  Invoices     Total  Drawn
-  1              20.14     29.87        70  1,744.45      5
-  2             150.00    195.00        10  1,725.00      4
-  very large  5,000.00  5,000.00         1  5,000.00      1
-  all                                   81  8,469.45     10
-
-  """
-
 test "draw notes a sample that's too small for the run to be accepted" with scenarios {
   with_tool(() => {
     expect customers.draw() == CommandResult {
@@ -782,36 +673,6 @@ test "draw notes a sample that's too small for the run to be accepted" with scen
     }
   })
 }
-
-const named_causes = """
-  invoice,billed,correct,cause
-  B011,25.07,20.07,Roaming
-  B037,20.69,20.69,ok; no fault
-  B047,24.39,19.39, roaming 
-  B055,25.35,27.35,unbilled calls
-  B064,27.68,27.68,
-  B073,160.00,159.49,
-  B074,165.00,154.99,tax
-  B078,185.00,185.00,
-  B080,195.00,195.00,
-  B081,5000.00,4940.00,Discount
-
-  """
-
-const one_unchecked = """
-  invoice,billed,correct,cause
-  B011,25.07,20.07,roaming
-  B037,20.69,,tax
-  B047,24.39,19.39,roaming
-  B055,25.35,25.35,
-  B064,27.68,27.68,
-  B073,160.00,160.00,
-  B074,165.00,155.00,late fee
-  B078,185.00,185.00,
-  B080,195.00,195.00,
-  B081,5000.00,4940.00,discount
-
-  """
 
 test "errors lists the wrong invoices, with the run's other columns" with scenarios {
   with_audit(customers, () => {
@@ -1088,59 +949,6 @@ test "causes gives each part of a split to its own cause" with scenarios {
   })
 }
 
-const accounts_plan = """
-  Sample:     21 of 37 invoices, from seed 4, in 1 round
-  Very large: 197.86 or more
-  Allowance:  48.75 of error on any invoice, however small
-  Tolerance:  1,000.00 of overcharges, at 95% confidence
-
-  Band            From        To  Invoices     Total  Drawn
-  1              20.50     32.00        24    630.00     10
-  2              80.00    107.50        12  1,125.00     10
-  very large  2,400.00  2,400.00         1  2,400.00      1
-  all                                   37  4,155.00     21
-
-  """
-
-const one_lost = """
-  invoice,billed,correct,cause
-  B02,21.00,21.00,
-  B04,22.00,22.00,
-  B06,23.00,18.00,late fee
-  B09,24.50,24.50,
-  B10,25.00,25.00,
-  B11,25.50,25.50,
-  B17,28.50,28.50,
-  B18,29.00,29.00,
-  B19,29.50,29.50,
-  B23,31.50,31.50,
-  B26,82.50,82.50,
-  B27,85.00,87.00,unbilled calls
-  B28,87.50,87.50,
-  B30,92.50,92.50,
-  B31,95.00,lost,roaming=1.00; tax=
-  B32,97.50,97.50,
-  B33,100.00,100.00,
-  B34,102.50,102.50,
-  B35,105.00,105.00,
-  B36,107.50,107.50,
-  B37,2400.00,2400.00,
-
-  """
-
-// 24 bills of 20.50 to 32.00, 12 of 80.00 to 107.50 and one of 2,400.00.
-fn run_with_accounts() -> Text {
-  var text = "invoice,account,amount\n"
-  for at in 1..=36 {
-    cents = if at <= 24 { 2000 + 50 * at } else { 8000 + 250 * (at - 25) }
-    text.add("B{at.zero_pad(2)},AC{100 + at},{money.Money.units(cents)}\n")
-  }
-
-  "{text}B37,AC137,2400.00\n"
-}
-
-const accounts = Audit { run: run_with_accounts(), options: "--size 21 --seed 4 --tolerance 1000" }
-
 test "draw has no note if a clean sample would get the run accepted" with scenarios {
   with_tool(() => {
     expect accounts.draw() == CommandResult {
@@ -1378,17 +1186,6 @@ test "a lost credit hides no overcharge, and a lost zero bill adds a cent" with 
   })
 }
 
-// The rows of a run for `count` invoices, numbered from 1, which take these amounts in turn.
-fn numbered(prefix: Str, count: Size, amounts: [Str]) -> Text {
-  List
-    .filled_by(count, at => "{prefix}{(at + 1).zero_pad(5)},{amounts[at % amounts.size]}\n")
-    .join("")
-}
-
-fn audit_of(run_rows: Str, options: Str) -> Audit {
-  Audit { run: "invoice,amount\n{run_rows}", options: "--seed 1 {options}" }
-}
-
 test "one error in 300 is a rate of 0.34%, and 21 are exactly 7.00%" with scenarios {
   with_audit(audit_of(numbered("I", 400, ["50"]), "--size 300 --tolerance 1000"), () => {
     listed = ids_on_sheet(1)
@@ -1553,9 +1350,6 @@ test "a whole run that a lost invoice holds back is between the bounds" with sce
     }
   })
 }
-
-const tenth_zero =
-  audit_of(numbered("I", 900, ["50"]) + numbered("Z", 100, ["0"]), "--size 100 --tolerance 3000")
 
 test "a lost zero bill counts as overcharged by 0.01, and isn't waited for" with scenarios {
   with_audit(tenth_zero, () => {

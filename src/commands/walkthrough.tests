@@ -1,7 +1,8 @@
 // Follows one audit through all its rounds, with everything that's printed on the way.
 import server/scenarios { CommandResult, run_command, write_file }
-import ../main { footnote, refused, with_tool }
+import ../main { with_tool }
 import ../money { Money }
+import ./helpers { footnote, refused }
 
 // Thirty bills of 20.50 to 35.00, eight of 120.00 to 155.00, one of 500.00 and a credit of 900.00.
 fn run_with_large_credit() -> Text {
