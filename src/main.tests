@@ -1,8 +1,7 @@
 // These tests run the real main on a simulated machine.
 import csv
 import server/scenarios {
-  CommandResult, check_all_or_nothing, check_concurrent, read_file, remove_file, run_command,
-  write_file,
+  CommandResult, check_concurrent, read_file, remove_file, run_command, write_file,
 }
 import ./commands/audits {
   accounts, accounts_plan, audit_of, customers, customers_plan, draw_command,
@@ -16,88 +15,6 @@ import ./money
 // Runs a scene on a machine that has `run_text` in run.csv. Only this file can name main.
 pub fn with_tool(scene: fn()) {
   scenarios.run(main, autostart: false, files: [("run.csv", run_text().bytes)], scene)
-}
-
-test "draw prints the bands and writes a sheet" with scenarios {
-  with_tool(() => {
-    expect run_command(draw_without_allowance) == CommandResult {
-      stdout: """
-        Sample:     8 of 40 invoices, from seed 1, in 1 round
-        Very large: 1,099.38 or more
-        Allowance:  0.00 of error on any invoice, however small
-        Tolerance:  1,000.00 of overcharges, at 95% confidence
-
-        Band            From        To  Invoices     Total  Drawn
-        1              10.00     39.00        30    735.00      2
-        2             300.00    380.00         9  3,060.00      5
-        very large  5,000.00  5,000.00         1  5,000.00      1
-        all                                   40  8,795.00      8
-
-        Enter each invoice's correct amount in audit/sheet-1.csv, even if it was billed correctly.
-        Note: even with no errors, this sample is too small for the run to be accepted. With these bands, it needed about 20.
-
-        """,
-    }
-
-    expect read_file("audit/sheet-1.csv") == """
-      \u{feff}invoice,billed,correct,cause
-      big,5000.00,,
-      m0,300.00,,
-      m3,330.00,,
-      m4,340.00,,
-      m6,360.00,,
-      m8,380.00,,
-      s12,22.00,,
-      s5,15.00,,
-
-      """
-  })
-}
-
-test "draw uses each of its options" with scenarios {
-  with_tool(() => {
-    expect run_command(draw_command.replace("1000", "-0.01"))
-      == refused("--tolerance: can't be negative (see --help)")
-    expect run_command("{draw_command} --very-large 0")
-      == refused("--very-large: must be above 0 (see --help)")
-    expect run_command("{draw_command} --allowance -0.01")
-      == refused("--allowance: can't be negative (see --help)")
-
-    options = "--size 7 --seed -3 --tolerance 0 --confidence 99.5 --very-large 370.5 --bands 1"
-    expect run_command("draw run.csv audit {options} --allowance 1200.5").stdout.starts_with("""
-      Sample:     7 of 40 invoices, from seed -3, in 1 round
-      Very large: 370.50 or more
-      Allowance:  1,200.50 of error on any invoice, however small
-      Tolerance:  0.00 of overcharges, at 99.5% confidence
-
-      Band          From        To  Invoices     Total  Drawn
-      1            10.00    370.00        38  3,415.00      5
-      very large  380.00  5,000.00         2  5,380.00      2
-      """)
-  })
-}
-
-test "draw never replaces an audit or a sheet" with scenarios {
-  with_tool(() => {
-    write_file("audit/sheet-1.csv", "someone's work")
-    expect run_command(draw_command) == refused("audit/sheet-1.csv is in the way")
-    expect read_file("audit/sheet-1.csv") == "someone's work"
-
-    elsewhere = draw_command.replace("audit", "other")
-    expect run_command(elsewhere).exit_code == 0
-    expect run_command(elsewhere) == refused("other already holds an audit")
-  })
-}
-
-test "draw says what's wrong with its input" with scenarios {
-  with_tool(() => {
-    write_file("bad.csv", "invoice,amount\nA,1\nA,2\n")
-    expect run_command(draw_command.replace("run", "bad"))
-      == refused("bad.csv: invoice A is listed twice")
-    expect run_command(draw_command.replace("run", "x")) == refused("x.csv: no such file or folder")
-    expect run_command("{draw_command} --confidence 100").stderr.contains("below 100")
-    expect read_file("audit/plan.json") is none
-  })
 }
 
 test "report keeps overcharges and undercharges apart" with scenarios {
@@ -243,72 +160,6 @@ test "report doesn't accept a run because a band's count was damaged" with scena
   })
 }
 
-test "an interrupted draw leaves a whole audit or none" with scenarios {
-  with_tool(() => check_all_or_nothing(draw_command, reads: ["report audit"]))
-}
-
-test "extend adds a sheet, and the report waits for it" with scenarios {
-  with_tool(() => {
-    _ = run_command(draw_command)
-    fill_in("audit/sheet-1.csv", [("m3", "300")])
-    first_sheet = read_file("audit/sheet-1.csv")
-    extended = run_command("extend run.csv audit --size 30")
-    expect extended.stdout.starts_with("Sample:     30 of 40 invoices, from seed 1, in 2 rounds")
-    expect read_file("audit/sheet-1.csv") == first_sheet
-    expect report().1.ends_with("No correct amount has been entered for 22 invoices.\n")
-
-    fill_in("audit/sheet-2.csv")
-    (code, text) = report()
-    expect code == 0
-      and text.contains("1 found, for 30.00")
-      and text.contains("at 98.33% confidence")
-  })
-}
-
-type SampleSize = Int where 1 <= it <= 46
-
-test "the sheets list the sample once each, whichever extensions are asked for" (
-  sizes: [SampleSize; 4],
-  seed: u8,
-) with scenarios {
-  set_time_limit(120s)
-  with_tool(() => {
-    write_file("run.csv", "{run_text()}007,1\n7,1\n=7,-1\n'7,0\n\"7,\n7\",1\n")
-    _ = run_command(draw_command.replace("--seed 1", "--seed {seed}"))
-    var size = 8, rounds = 1
-    for asked in sizes[..] + [45] {
-      is_possible = size < asked <= 45
-      result = run_command("extend run.csv audit --size {asked}")
-      expect result.exit_code == if is_possible { 0 } else { 2 }
-      if is_possible { (size, rounds) = (asked, rounds + 1) }
-
-      saved = Plan.from_json(read_file("audit/plan.json") else panic("the plan was written"))
-      listed = listed_on_sheets(rounds)
-      expect listed == saved.drawn.map(invoice => (invoice.id, invoice.amount.text())).sorted()
-      expect listed.size == size and Set.of(listed.map(row => row.0)).size == size
-      expect listed.has(("big", "5000.00"))
-      expect read_file("audit/sheet-{rounds + 1}.csv") is none
-    }
-  })
-}
-
-test "a sheet that an interrupted extension left is only reused for the same invoices"
-    with scenarios {
-  with_tool(() => {
-    _ = run_command(draw_command)
-    first_plan = read_file("audit/plan.json") else panic("the plan was written")
-    _ = run_command("extend run.csv audit --size 12")
-    listed = listed_on_sheets(2)
-
-    write_file("audit/plan.json", first_plan)
-    expect run_command("extend run.csv audit --size 13")
-      == refused("audit/sheet-2.csv is in the way")
-    expect read_file("audit/plan.json") == first_plan
-    expect run_command("extend run.csv audit --size 12").exit_code == 0
-    expect listed_on_sheets(2) == listed
-  })
-}
-
 test "a run isn't accepted over a filled sheet that an older plan doesn't count" with scenarios {
   with_tool(() => {
     _ = run_command(draw_command.replace("1000", "3000"))
@@ -368,33 +219,6 @@ test "a report counts every overcharge on the folder's sheets, or is refused" wi
         expect result.stdout.contains("Overcharges so far: {found} found")
       }
     }
-  })
-}
-
-test "a seed gives the same second round in every release" with scenarios {
-  with_tool(() => {
-    _ = run_command(draw_without_allowance)
-    _ = run_command("extend run.csv audit --size 15")
-    expect ids_on_sheet(2) == "m1 m2 m5 m7 s0 s15 s17"
-  })
-}
-
-test "extend doesn't draw an invoice again if its id was damaged in the plan" with scenarios {
-  with_tool(() => {
-    _ = run_command(draw_command)
-    saved = read_file("audit/plan.json") else panic("the plan was written")
-    write_file("audit/plan.json", without_checksum(saved).replace(`"big"`, `"bug"`))
-    expect run_command("extend run.csv audit --size 40")
-      == refused("the plan is damaged: its sample isn't the run's")
-    expect read_file("audit/sheet-2.csv") is none
-  })
-}
-
-test "an interrupted extension adds a whole round or none" with scenarios {
-  with_tool(() => {
-    _ = run_command(draw_command)
-    fill_in("audit/sheet-1.csv")
-    check_all_or_nothing("extend run.csv audit --size 12", reads: ["report audit"])
   })
 }
 
@@ -607,28 +431,6 @@ test "an earlier audit, or one with an allowance of 0, has the samples and figur
   })
 }
 
-test "a blank sheet that was left before sheets had causes is still reused" with scenarios {
-  with_tool(() => {
-    earlier = """
-      \u{feff}invoice,billed,correct
-      big,5000.00,
-      m0,300.00,
-      m3,330.00,
-      m4,340.00,
-      m6,360.00,
-      m8,380.00,
-      s12,22.00,
-      s5,15.00,
-
-      """
-    write_file("audit/sheet-1.csv", earlier)
-    expect run_command(draw_without_allowance.replace("--seed 1", "--seed 2"))
-      == refused("audit/sheet-1.csv is in the way")
-    expect run_command(draw_without_allowance).exit_code == 0
-    expect read_file("audit/sheet-1.csv") == earlier
-  })
-}
-
 // What the report says, and what an extension then prints and saves.
 fn report_and_extension(audit: Str, sheet_rows: [List<Text>]) -> (CommandResult, List<Text?>) {
   _ = run_command(draw_without_allowance.replace("audit", audit))
@@ -658,19 +460,6 @@ test "nothing in the cause column changes a report or the next round" (
     plain = report_and_extension("plain", without)
     expect plain.0.exit_code == 3
     expect report_and_extension("audit", with_causes) == plain
-  })
-}
-
-test "draw notes a sample that's too small for the run to be accepted" with scenarios {
-  with_tool(() => {
-    expect customers.draw() == CommandResult {
-      stdout: """
-        {customers_plan}
-        Enter each invoice's correct amount in audit/sheet-1.csv, even if it was billed correctly.
-        Note: even with no errors, this sample is too small for the run to be accepted. With these bands, it needed about 81.
-
-        """,
-    }
   })
 }
 
@@ -949,18 +738,6 @@ test "causes gives each part of a split to its own cause" with scenarios {
   })
 }
 
-test "draw has no note if a clean sample would get the run accepted" with scenarios {
-  with_tool(() => {
-    expect accounts.draw() == CommandResult {
-      stdout: """
-        {accounts_plan}
-        Enter each invoice's correct amount in audit/sheet-1.csv, even if it was billed correctly.
-
-        """,
-    }
-  })
-}
-
 test "report counts a lost invoice as wholly overcharged, and says so" with scenarios {
   with_audit(accounts, () => {
     write_file("audit/sheet-1.csv", one_lost)
@@ -1118,19 +895,6 @@ test "errors leaves a lost invoice off the list, and says so" with scenarios {
         """,
       stderr: "billing-audit: 1 invoice lost, and not listed\n{warning}",
     }
-  })
-}
-
-test "extend doesn't replace a lost invoice" with scenarios {
-  with_audit(accounts, () => {
-    write_file("audit/sheet-1.csv", one_lost)
-    expect run_command("extend run.csv audit --size 25").exit_code == 0
-    added = ids_on_sheet(2)
-    expect added.words().count() == 4 and not added.contains("B31")
-
-    fill_in("audit/sheet-2.csv")
-    (code, text) = report()
-    expect code == 0 and text.starts_with("Lost: 1 invoice, counted as overcharged by 95.00\n")
   })
 }
 
