@@ -14,21 +14,19 @@ import ./verdict { Coverage, Verdict }
 // An invoice's correct amount, or that the records to work it out from are gone.
 pub type Entry = amount(Amount) | lost
 
-// What has been entered for each invoice, by its id.
+// What has been entered for each invoice, by its id. One that has no entry is unchecked.
 pub type Corrections = Map<Text, Entry>
 
-// The amount that the figures take to be correct, or none if the invoice is unchecked.
-pub fn counted_amount(invoice: Invoice, corrections: Corrections) -> Amount? {
-  spec entry = corrections.get(invoice.id)
-  claim (result is none) == (entry is none)
-  claim if entry is some(:amount(correct)) { result == correct }
-  claim if entry == :lost and invoice.amount != 0 { result == 0 }
-  claim if entry == :lost and invoice.amount == 0 { result == -0.01 }
+// The amount that the figures take to be correct.
+fn counted_amount(invoice: Invoice, entry: Entry) -> Amount {
+  claim if entry is :amount(correct) { result == correct }
+  claim if entry is :lost and invoice.amount != 0 { result == 0 }
+  claim if entry is :lost and invoice.amount == 0 { result == -0.01 }
 
   // An invoice only counts as correct if someone entered the amount that it was billed.
   claim if result == invoice.amount { entry == :amount(invoice.amount) }
 
-  match try corrections.get(invoice.id) {
+  match entry {
     :amount(correct) => correct
     // At 0.00, a zero bill would count as correct, though nobody has checked it.
     :lost => if invoice.amount == 0 { -0.01 } else { 0 }
@@ -38,7 +36,7 @@ pub fn counted_amount(invoice: Invoice, corrections: Corrections) -> Amount? {
 pub fn unchecked_among(drawn: [Invoice], corrections: Corrections) -> List<Invoice> {
   claim result.is_empty() == drawn.all(invoice => corrections.has(invoice.id))
 
-  drawn.filter(invoice => counted_amount(invoice, corrections) is none)
+  drawn.filter(invoice => not corrections.has(invoice.id))
 }
 
 pub fn lost_among(drawn: [Invoice], corrections: Corrections) -> List<Invoice> {
@@ -159,16 +157,16 @@ fn coverage_of(plan: Plan, unchecked: [Invoice]) -> Coverage {
 
 // The cents by which the checked invoices among these were overcharged.
 spec fn overcharged(invoices: [Invoice], corrections: Corrections) -> Int {
-  invoices.sum(invoice => match counted_amount(invoice, corrections) {
-    some(correct) if correct < invoice.amount => invoice.amount.units - correct.units
-    else => 0
+  invoices.sum(invoice => match corrections.get(invoice.id) {
+    some(entry) => max(invoice.amount.units - counted_amount(invoice, entry).units, 0)
+    none => 0
   })
 }
 
 spec fn undercharged(invoices: [Invoice], corrections: Corrections) -> Int {
-  invoices.sum(invoice => match counted_amount(invoice, corrections) {
-    some(correct) if correct > invoice.amount => correct.units - invoice.amount.units
-    else => 0
+  invoices.sum(invoice => match corrections.get(invoice.id) {
+    some(entry) => max(counted_amount(invoice, entry).units - invoice.amount.units, 0)
+    none => 0
   })
 }
 
@@ -185,9 +183,9 @@ spec fn at_stake(invoices: [Invoice], corrections: Corrections, allowance: Allow
 spec fn checks_in(plan: Plan, home: Int, invoices: [Invoice], corrections: Corrections) -> [Check] {
   invoice = invoices.last() else return []
   earlier = checks_in(plan, home, invoices[..invoices.size - 1], corrections)
-  correct = counted_amount(invoice, corrections) else return earlier
+  entry = corrections.get(invoice.id) else return earlier
   if bands.position(plan.bands, invoice) != home { return earlier }
-  earlier + [Check { invoice, correct, is_lost: corrections.get(invoice.id) is some(:lost) }]
+  earlier + [Check { invoice, correct: counted_amount(invoice, entry), is_lost: entry is :lost }]
 }
 
 fn stratify(plan: Plan, corrections: Corrections) -> List<Stratum> {
@@ -223,9 +221,9 @@ fn stratify(plan: Plan, corrections: Corrections) -> List<Stratum> {
 
     home = bands.position(plan.bands, invoice) else panic("a drawn invoice is in a band")
     drawn[home] += 1
-    if counted_amount(invoice, corrections) is some(correct) {
-      is_lost = corrections.get(invoice.id) is some(:lost)
-      checks[home].push(Check { invoice, correct, is_lost })
+    if corrections.get(invoice.id) is some(entry) {
+      correct = counted_amount(invoice, entry)
+      checks[home].push(Check { invoice, correct, is_lost: entry is :lost })
     }
   }
 

@@ -111,7 +111,7 @@ fn print_report(folder: Folder) -> u8 {
   claim if succeeds and result == 0 {
     last Folder.read_plan returned saved
       and last Folder.read_corrections returned entered
-      and saved.drawn.all(invoice => evaluation.counted_amount(invoice, entered) is not none)
+      and saved.drawn.all(invoice => entered.has(invoice.id))
       and evaluation.evaluate(saved, entered).verdict is :accept
   }
 

@@ -27,8 +27,8 @@ pub proof fn undercharges_are_ignored(plan: Plan, one: Corrections, other: Corre
   prove plan.drawn.filter(invoice => one.get(invoice.id) is some(:lost))
     == plan.drawn.filter(invoice => other.get(invoice.id) is some(:lost))
   prove lost_among(plan.drawn, one) == lost_among(plan.drawn, other)
-  prove plan.drawn.all(invoice => counted_amount(invoice, one) is not none)
-    == plan.drawn.all(invoice => counted_amount(invoice, other) is not none)
+  prove plan.drawn.all(invoice => one.has(invoice.id))
+    == plan.drawn.all(invoice => other.has(invoice.id))
 }
 
 spec fn differ_only_in_undercharges(
