@@ -60,12 +60,29 @@ pub data Evaluation {
   tail: Tail,
   coverage: Coverage,
   unchecked: List<Invoice>,
-  lost: List<Invoice>,
   overcharges: Found,
   undercharges: Found,
   projections: Projections?,
   cautious_bound: i128,
   verdict: Verdict,
+}
+
+// How many invoices are lost, and the cents of overcharges that the figures count for them.
+pub data Lost { count: Int, cents: i128 }
+
+pub fn Evaluation.lost(self) -> Lost {
+  var lost = Lost { count: 0, cents: 0 }
+  for stratum in @strata {
+    for check in stratum.checks {
+      if not check.is_lost { continue }
+      lost.count += 1
+
+      // A lost credit is an undercharge, which mustn't be netted against the rest.
+      lost.cents += check.error(:overcharge)
+    }
+  }
+
+  lost
 }
 
 pub fn evaluate(plan: Plan, corrections: Corrections) -> Evaluation {
@@ -120,7 +137,6 @@ pub fn evaluate(plan: Plan, corrections: Corrections) -> Evaluation {
   tail = verdict.risk_for_round(plan.terms.confidence, plan.rounds)
   unchecked = unchecked_among(plan.drawn, corrections)
   coverage = coverage_of(plan, unchecked)
-  lost = lost_among(plan.drawn, corrections)
   over = bounds.gather(strata, :overcharge, plan.allowance)
   under = bounds.gather(strata, :undercharge, plan.allowance)
   over_cents = bounds.range(over, tail)
@@ -141,7 +157,6 @@ pub fn evaluate(plan: Plan, corrections: Corrections) -> Evaluation {
     tail,
     coverage,
     unchecked,
-    lost,
     overcharges: found(over, over_cents),
     undercharges: found(under, under_cents),
     projections,

@@ -291,7 +291,7 @@ test "a lost bill or credit gives the figures that 0.00 would" (errors: [i16?; 8
   }
 
   (one, other) = (evaluate(audit, with_lost), evaluate(audit, with_zeros))
-  expect one.unchecked.is_empty() and one.lost.size == errors[..].count(error => error is none)
+  expect one.unchecked.is_empty() and one.lost().count == errors[..].count(error => error is none)
   expect one.overcharges == other.overcharges and one.undercharges == other.undercharges
   expect one.projections == other.projections
 }

@@ -4,7 +4,7 @@ import unicode
 import ./bounds { Range }
 import ./causes { Breakdown, Cause, Projected }
 import ./estimates { Estimate }
-import ./evaluation { Estimates, Evaluation, Found, Projection, Projections }
+import ./evaluation { Estimates, Evaluation, Found, Lost, Projection, Projections }
 import ./forecast
 import ./money { format_cents }
 import ./plan { Percent, Plan }
@@ -56,25 +56,20 @@ fn sample_line(plan: Plan) -> Text {
 }
 
 pub fn describe_evaluation(plan: Plan, evaluation: Evaluation) -> Text {
+  lost = evaluation.lost()
   findings = match evaluation.projections {
     none => unfinished(evaluation)
-    some(_) if evaluation.coverage is :whole_run => whole_run(evaluation)
+    some(_) if evaluation.coverage is :whole_run => whole_run(evaluation, lost)
     some(projections) => projected(evaluation, projections, plan.invoice_count())
   }
 
-  "{describe_plan(plan)}\n{lost_paragraph(evaluation)}{findings}\n{describe_verdict(plan, evaluation)}\n"
+  "{describe_plan(plan)}\n{lost_paragraph(lost)}{findings}\n{describe_verdict(plan, evaluation)}\n"
 }
 
-fn lost_paragraph(evaluation: Evaluation) -> Text {
-  lost = evaluation.lost
-  if lost.is_empty() { return "" }
-
-  // A lost credit is an undercharge, which mustn't be netted against the rest.
-  cents = evaluation.strata.sum(stratum => {
-    stratum.checks.sum(check => i128(if check.is_lost { check.error(:overcharge) } else { 0 }))
-  })
-
-  "Lost: {lost.size.with_noun("invoice")}, counted as overcharged by {format_cents(cents)}\n\n"
+fn lost_paragraph(lost: Lost) -> Text {
+  if lost.count == 0 { return "" }
+  invoices = lost.count.with_noun("invoice")
+  "Lost: {invoices}, counted as overcharged by {format_cents(lost.cents)}\n\n"
 }
 
 fn found_line(title: Str, found: Found) -> Text {
@@ -101,11 +96,11 @@ fn unfinished(evaluation: Evaluation) -> Text {
     """
 }
 
-fn whole_run(evaluation: Evaluation) -> Text {
-  summary: Text = if evaluation.lost.is_empty() {
+fn whole_run(evaluation: Evaluation, lost: Lost) -> Text {
+  summary: Text = if lost.count == 0 {
     "Every invoice in the run was checked, so there's nothing to estimate."
   } else {
-    "Every invoice in the run was drawn, but {evaluation.lost.size.with_commas()} couldn't be checked."
+    "Every invoice in the run was drawn, but {lost.count.with_commas()} couldn't be checked."
   }
 
   """
