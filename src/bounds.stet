@@ -93,7 +93,7 @@ pub fn range(evidence: [Evidence], tail: Tail) -> Range {
 pub fn stringer(evidence: [Evidence], sizes: [Size], tail: Tail) -> Range {
   require sizes.size == evidence.size
 
-  var exact = 0.0, hidden = 0.0, projected = List<Projected>()
+  var exact = 0.0, hidden = 0.0, scaled = List<ScaledError>()
   for at, band in evidence {
     times = F64(sizes[at]) / F64(band.drawn)
     if sizes[at] == band.count {
@@ -104,14 +104,14 @@ pub fn stringer(evidence: [Evidence], sizes: [Size], tail: Tail) -> Range {
     weight = F64(band.count) / F64(sizes[at])
     hidden = max(hidden, weight * F64(band.cap))
     for error in band.errors {
-      projected.push(Projected { amount: weight * F64(error), times })
+      scaled.push(ScaledError { amount: weight * F64(error), times })
     }
   }
 
-  projected.sort_by(error => -error.amount)
+  scaled.sort_by(error => -error.amount)
   var seen = 0.0, lower_limit = 0.0, upper_limit = distributions.poisson_upper(0.0, tail)
   var lower = exact, upper = exact + hidden * upper_limit
-  for error in projected {
+  for error in scaled {
     seen += error.times
     next_lower = distributions.poisson_lower(seen, tail)
     next_upper = distributions.poisson_upper(seen, tail)
@@ -121,13 +121,13 @@ pub fn stringer(evidence: [Evidence], sizes: [Size], tail: Tail) -> Range {
     upper_limit = next_upper
   }
 
-  Range { low: whole(lower.floor()), high: whole(upper.ceil()) }
+  Range { low: to_nearest_integer(lower.floor()), high: to_nearest_integer(upper.ceil()) }
 }
 
 // An error scaled up to the invoices that it stands for, and how often it's in the sample.
-data Projected { amount: F64, times: F64 }
+data ScaledError { amount: F64, times: F64 }
 
 // A projection can be too large for an Int, and only text converts a float to an i128.
-pub fn whole(value: F64) -> i128 {
+pub fn to_nearest_integer(value: F64) -> i128 {
   i128.parse(value.to_fixed(0)) catch _ { panic("a projection is finite, and below 2^127") }
 }

@@ -7,14 +7,17 @@ import ./problem { problem }
 import ./sheet { CauseCells }
 import ./split { Part, split_error }
 import ./strata { Check, Measure, Stratum, overcharges_in, undercharges_in }
-import ./weights { Weights, round_to_total }
+import ./weights { Exact, Weights, round_to_total }
 
-// `found` drawn invoices have this cause, for `cents` in total. `projected` is none while an
+// `found` drawn invoices have this cause, for `cents` in total. `share` is none while an
 // invoice is unchecked, or if the whole run was drawn.
-pub data Cause { name: Text, found: Size, cents: i128, projected: Projected? = none }
+pub data Cause { name: Text, found: Size, cents: i128, share: Share? = none }
 
 // What a cause comes to over the whole run.
-pub data Projected { invoices: i128, estimate: i128, cents: Range }
+pub data Share { invoices: i128, estimate: i128, cents: Range }
+
+// A Share whose estimate is still to be rounded, together with the other causes'.
+data ExactShare { invoices: i128, estimate: Exact, cents: Range }
 
 // `all` counts each invoice once, however many causes it has.
 pub data Breakdown { causes: List<Cause>, all: Cause }
@@ -37,8 +40,8 @@ pub fn break_down(
     result.causes.sum(cause => cause.cents) == errors_in(evaluation.strata, direction)
   }
 
-  claim if succeeds and not result.causes.is_empty() and result.all.projected is some(all) {
-    result.causes.sum(cause => cause.projected?.estimate else 0) == all.estimate
+  claim if succeeds and not result.causes.is_empty() and result.all.share is some(all) {
+    result.causes.sum(cause => cause.share?.estimate else 0) == all.estimate
   }
 
   strata = evaluation.strata
@@ -55,18 +58,17 @@ pub fn break_down(
   prove causes.sum(cause => cause.cents) == errors_in(strata, direction)
 
   if projection is some(whole_run) and evaluation.coverage is :sample {
-    estimate = bounds.whole(whole_run.estimates.difference.value)
+    estimate = bounds.to_nearest_integer(whole_run.estimates.difference.value)
     invoices = invoices_in(bounds.gather(strata, direction, plan.allowance), Weights(strata))
-    all.projected = Projected { invoices, estimate, cents: whole_run.cents }
-    shares = project(groups, evaluation, plan.allowance, estimate)
+    all.share = Share { invoices, estimate, cents: whole_run.cents }
+    shares = share_out(groups, evaluation, plan.allowance, estimate)
     spec amounts = causes.map(cause => cause.cents)
-    causes = List.filled_by(causes.size, at => Cause { ..causes[at], projected: shares[at] })
+    causes = List.filled_by(causes.size, at => Cause { ..causes[at], share: shares[at] })
     prove causes.map(cause => cause.cents) == amounts
-    prove causes.map(cause => cause.projected?.estimate else 0)
-      == shares.map(share => share.estimate)
+    prove causes.map(cause => cause.share?.estimate else 0) == shares.map(share => share.estimate)
   }
 
-  causes.sort_by(cause => -(cause.projected?.estimate else cause.cents))
+  causes.sort_by(cause => -(cause.share?.estimate else cause.cents))
   Breakdown { causes, all }
 }
 
@@ -78,25 +80,28 @@ fn tally(cause: Group) -> Cause {
 }
 
 // Projects each cause's findings as if there were no others. The estimates add up to `total`.
-fn project(
+fn share_out(
   causes: [Group],
   evaluation: Evaluation,
   allowance: Allowance,
   total: i128,
-) -> List<Projected> {
+) -> List<Share> {
   claim result.size == causes.size
   claim causes.is_empty() or result.sum(share => share.estimate) == total
 
   weights = Weights(evaluation.strata)
-  alone = causes.map(cause => {
+  exact = causes.map(cause => {
     evidence = evidence_of(cause.findings, evaluation.strata, allowance)
-    exact = weights.project(evidence.map(band => band.total()))
-    (invoices_in(evidence, weights), exact, bounds.range(evidence, evaluation.tail))
+    ExactShare {
+      invoices: invoices_in(evidence, weights),
+      estimate: weights.exact_total(evidence.map(band => band.total())),
+      cents: bounds.range(evidence, evaluation.tail),
+    }
   })
 
-  estimates = round_to_total(alone.map(figures => figures.1), total)
+  estimates = round_to_total(exact.map(share => share.estimate), total)
   List.filled_by(causes.size, at => {
-    Projected { invoices: alone[at].0, estimate: estimates[at], cents: alone[at].2 }
+    Share { invoices: exact[at].invoices, estimate: estimates[at], cents: exact[at].cents }
   })
 }
 
@@ -107,7 +112,7 @@ fn evidence_of(findings: [Finding], strata: [Stratum], allowance: Allowance) -> 
 }
 
 fn invoices_in(evidence: [Evidence], weights: Weights) -> i128 {
-  weights.project_to_nearest(evidence.map(band => i128(band.errors.size)))
+  weights.total_to_nearest(evidence.map(band => i128(band.errors.size)))
 }
 
 spec fn errors_in(strata: [Stratum], direction: Measure) -> Int {

@@ -57,16 +57,16 @@ fn plain_row(audit: Plan, faults: [Faults], is_over: Bool, name: Str, only: [Int
   }
 
   alone = evaluate(audit, corrections_for(audit, faults, only)).projections else panic("checked")
-  projected = Projected {
+  share = Share {
     invoices: (invoices + unit / 2) / unit,
     estimate: estimate / unit,
     cents: if is_over { alone.overcharges.cents } else { alone.undercharges.cents },
   }
 
-  (Cause { name, found, cents, projected }, estimate % unit)
+  (Cause { name, found, cents, share }, estimate % unit)
 }
 
-fn estimate_of(cause: Cause) -> i128 { cause.projected?.estimate else panic("it's projected") }
+fn estimate_of(cause: Cause) -> i128 { cause.share?.estimate else panic("it's projected") }
 
 test "the rows match a plain reading of the rules, in a second round" (
   faults: [Faults; 15],
@@ -79,15 +79,15 @@ test "the rows match a plain reading of the rules, in a second round" (
   evaluation = evaluate(audit, corrections_for(audit, faults, [0, 1, 2]))
   projections = evaluation.projections else panic("all were checked")
   reported = if is_over { projections.overcharges } else { projections.undercharges }
-  total = bounds.whole(reported.estimates.difference.value)
+  total = bounds.to_nearest_integer(reported.estimates.difference.value)
 
   var all = plain_row(audit, faults, is_over, "all", [0, 1, 2]).0
-  if edit all.projected is some(projected) { projected.estimate = total }
+  if edit all.share is some(share) { share.estimate = total }
   var rows = List.filled_by(3, at => plain_row(audit, faults, is_over, names[at], [at]))
   rows.retain(row => row.0.found > 0)
   rows.sort_by(row => (-row.1, row.0.name[..]))
   for at in 0..Int(total - rows.sum(row => estimate_of(row.0))) {
-    if edit rows[at].0.projected is some(projected) { projected.estimate += 1 }
+    if edit rows[at].0.share is some(share) { share.estimate += 1 }
   }
 
   causes = rows.map(row => row.0).sorted_by(cause => (-estimate_of(cause), cause.name[..]))
@@ -129,6 +129,6 @@ test "the estimates add up to the report's, even where that has lost its cents" 
   evaluation = evaluate(audit, corrections)
   reported = evaluation.projections?.overcharges.estimates.difference else panic("all were checked")
   causes = break_down(audit, evaluation, :overcharge, cells).causes
-  expect causes.sum(estimate_of) == bounds.whole(reported.value)
+  expect causes.sum(estimate_of) == bounds.to_nearest_integer(reported.value)
   expect causes[6].name == "fault 0" and 142 <= estimate_of(causes[6]) <= 143
 }

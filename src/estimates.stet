@@ -15,7 +15,7 @@ pub fn difference(strata: [Stratum], measure: Measure, tail: Tail) -> Estimate {
   require strata.all(stratum => stratum.checks.size == stratum.drawn)
 
   Estimate {
-    value: project(strata, check => F64(check.error(measure))),
+    value: weighted_sum(strata, check => F64(check.error(measure))),
     margin: margin(strata, tail, check => F64(check.error(measure))),
   }
 }
@@ -28,12 +28,12 @@ pub fn ratio(strata: [Stratum], measure: Measure, tail: Tail) -> Estimate? {
 
   full = strata.filter(stratum => stratum.is_drawn_in_full())
   partial = strata.filter(stratum => not stratum.is_drawn_in_full())
-  projected_billing = project(partial, billed)
+  projected_billing = weighted_sum(partial, billed)
   if projected_billing == 0 { return none }
-  rate = project(partial, check => F64(check.error(measure))) / projected_billing
+  rate = weighted_sum(partial, check => F64(check.error(measure))) / projected_billing
   known_billing = math.sum_of(partial, stratum => F64(stratum.band.total.units))
   Estimate {
-    value: project(full, check => F64(check.error(measure))) + rate * known_billing,
+    value: weighted_sum(full, check => F64(check.error(measure))) + rate * known_billing,
     margin: margin(partial, tail, check => F64(check.error(measure)) - rate * billed(check)),
   }
 }
@@ -44,7 +44,7 @@ pub fn error_rate(strata: [Stratum], measure: Measure) -> Percent {
   require strata.all(stratum => stratum.checks.size == stratum.drawn)
 
   wrong = strata.map(stratum => stratum.checks.count(check => check.error(measure) != 0))
-  scaled = Weights(strata).project_up(wrong.map(count => i128(count) * 10_000))
+  scaled = Weights(strata).total_rounded_up(wrong.map(count => i128(count) * 10_000))
 
   // Rounding up before a division by a whole number doesn't change what that rounds up to.
   run_size = strata.sum(stratum => stratum.band.count)
@@ -53,7 +53,7 @@ pub fn error_rate(strata: [Stratum], measure: Measure) -> Percent {
 
 fn billed(check: Check) -> F64 { F64(check.invoice.magnitude().units) }
 
-fn project(strata: [Stratum], value: fn(Check) -> F64) -> F64 {
+fn weighted_sum(strata: [Stratum], value: fn(Check) -> F64) -> F64 {
   math.sum_of(strata, stratum => stratum.weight() * math.sum_of(stratum.checks, value))
 }
 

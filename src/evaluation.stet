@@ -1,4 +1,4 @@
-// Turns the corrected amounts into findings about the whole run.
+// Turns the corrected amounts into figures for the whole run, and a verdict.
 part undercharges
 
 import ./bands { Allowance }

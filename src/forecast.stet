@@ -1,7 +1,7 @@
 // Works out how large a sample is likely to be needed for a verdict.
 import ./allocation
 import ./bounds { Evidence }
-import ./evaluation { Entry, Evaluation }
+import ./evaluation { Entry, Evaluation, evaluate }
 import ./plan { Plan }
 import ./sampling
 import ./verdict
@@ -9,8 +9,8 @@ import ./weights { Weights }
 
 // Returns a size to extend the sample to, which should settle an undecided audit if the errors and
 // the losses go on at the rates found so far. Returns none if not even the whole run would.
-pub fn size_to_decide(plan: Plan, findings: Evaluation) -> Int? {
-  just_enough = search(plan, try deciding_evidence(plan, findings), plan.rounds + 1)
+pub fn size_to_decide(plan: Plan, evaluation: Evaluation) -> Int? {
+  just_enough = search(plan, try deciding_evidence(plan, evaluation), plan.rounds + 1)
 
   // By chance alone, a sample that's only just enough would fall short about half the time.
   min((just_enough + just_enough / 4).round_up(10), plan.invoice_count())
@@ -20,17 +20,17 @@ pub fn size_to_decide(plan: Plan, findings: Evaluation) -> Int? {
 // large it should have been.
 pub fn size_to_accept(plan: Plan) -> Int? {
   no_errors = Map.of(plan.drawn, invoice => (invoice.id, Entry.amount(invoice.amount)))
-  findings = evaluation.evaluate(plan, no_errors)
-  if findings.verdict is :accept { return none }
-  search(plan, bounds.gather(findings.strata, :overcharge, plan.allowance), plan.rounds)
+  evaluation = evaluate(plan, no_errors)
+  if evaluation.verdict is :accept { return none }
+  search(plan, bounds.gather(evaluation.strata, :overcharge, plan.allowance), plan.rounds)
 }
 
 // A run is rejected on the ordinary evidence, and accepted on the cautious. As the sample grows,
 // the bounds close in on each one's projected total, so those say which verdict is in reach.
-fn deciding_evidence(plan: Plan, findings: Evaluation) -> List<Evidence>? {
-  ordinary = bounds.gather(findings.strata, :overcharge, plan.allowance)
-  cautious = verdict.cautious_evidence(findings.strata, plan.allowance)
-  weights = Weights(findings.strata)
+fn deciding_evidence(plan: Plan, evaluation: Evaluation) -> List<Evidence>? {
+  ordinary = bounds.gather(evaluation.strata, :overcharge, plan.allowance)
+  cautious = verdict.cautious_evidence(evaluation.strata, plan.allowance)
+  weights = Weights(evaluation.strata)
   if projected_total(ordinary, weights) > plan.terms.tolerance.units { return ordinary }
   if projected_total(cautious, weights) <= plan.terms.tolerance.units { return cautious }
   none
@@ -38,7 +38,7 @@ fn deciding_evidence(plan: Plan, findings: Evaluation) -> List<Evidence>? {
 
 // It's rounded up, so it's above a whole number of cents just if the exact total is.
 fn projected_total(evidence: [Evidence], weights: Weights) -> i128 {
-  weights.project_up(evidence.map(band => band.total()))
+  weights.total_rounded_up(evidence.map(band => band.total()))
 }
 
 // Tries sizes that are about 5% apart, and then the whole run.

@@ -6,8 +6,8 @@ fn audit(tolerance: Money, size: Int = 100) -> Plan {
   plan.draw(phone_bills(5000), Terms { ..terms, tolerance }, Request { size })
 }
 
-// The findings when every invoice is overcharged by this many hundredths.
-fn findings(plan: Plan, percent: Int) -> Evaluation {
+// Evaluates an audit whose invoices are each overcharged by this many hundredths.
+fn evaluate_at(plan: Plan, percent: Int) -> Evaluation {
   corrections = checked(plan, invoice => {
     invoice.amount - (invoice.magnitude() * percent).div(100, :down)
   })
@@ -18,10 +18,10 @@ fn findings(plan: Plan, percent: Int) -> Evaluation {
 test "the suggested size decides an audit whose errors go on" {
   (percent, expected) = each((0, verdict.Verdict.accept), (1, :accept), (2, :reject))
   first = audit(6900)
-  expect findings(first, percent).verdict == :sample_more
+  expect evaluate_at(first, percent).verdict == :sample_more
 
-  size = size_to_decide(first, findings(first, percent)) else panic("none is lost")
-  expect findings(first.extended(phone_bills(5000), size), percent).verdict == expected
+  size = size_to_decide(first, evaluate_at(first, percent)) else panic("none is lost")
+  expect evaluate_at(first.extended(phone_bills(5000), size), percent).verdict == expected
 }
 
 // With a band for each of three fixed prices, a sample's error rates are exactly the run's, so
@@ -32,9 +32,9 @@ test "the suggested size is a quarter more than is needed" {
   run = run_of(List.filled_by(5000, at => prices[at % 3]))
   request = Request { size: 100, allowance: each(0, 45) }
   first = plan.draw(run, Terms { ..terms, tolerance: 6500 }, request)
-  size = size_to_decide(first, findings(first, percent)) else panic("none is lost")
-  expect findings(first.extended(run, size * 4 / 5), percent).verdict == expected
-  expect findings(first.extended(run, size * 7 / 10), percent).verdict == :sample_more
+  size = size_to_decide(first, evaluate_at(first, percent)) else panic("none is lost")
+  expect evaluate_at(first.extended(run, size * 4 / 5), percent).verdict == expected
+  expect evaluate_at(first.extended(run, size * 7 / 10), percent).verdict == :sample_more
 }
 
 // Most of the bills are zero, so they need most of the sample.
@@ -48,9 +48,9 @@ test "the suggested sizes leave room for errors on zero bills" {
   expect size_to_accept(plan.draw(run, strict, Request { ..request, size: needed * 9 / 10 }))
     is not none
 
-  size = size_to_decide(first, findings(first, 0)) else panic("none is lost")
-  expect findings(first.extended(run, size * 4 / 5), 0).verdict == :accept
-  expect findings(first.extended(run, size * 7 / 10), 0).verdict == :sample_more
+  size = size_to_decide(first, evaluate_at(first, 0)) else panic("none is lost")
+  expect evaluate_at(first.extended(run, size * 4 / 5), 0).verdict == :accept
+  expect evaluate_at(first.extended(run, size * 7 / 10), 0).verdict == :sample_more
 }
 
 test "a tolerance of zero takes the whole run" { expect size_to_accept(audit(0)) == 5000 }
@@ -70,7 +70,7 @@ test "a lost very large credit needs the size that a clean run would, with that 
   size = size_to_decide(first, evaluation.evaluate(first, corrections))
 
   strict = Plan { ..first, terms: Terms { ..terms, tolerance: 1000 } }
-  expect size is not none and size == size_to_decide(strict, findings(strict, 0))
+  expect size is not none and size == size_to_decide(strict, evaluate_at(strict, 0))
 }
 
 // One bill of 1.00 in 30 projects to 3.33⅓. With an allowance of 3.00, a lost one may be 10.00.

@@ -4,7 +4,7 @@ import system
 import ./billing
 import ./causes
 import ./errors
-import ./evaluation
+import ./evaluation { evaluate, lost_among, unchecked_among }
 import ./folder { Folder }
 import ./money { AmountOption }
 import ./plan { Confidence, Plan, Positive, Request, Terms }
@@ -112,13 +112,13 @@ fn print_report(folder: Folder) -> u8 {
     last Folder.read_plan returned saved
       and last Folder.read_corrections returned entered
       and saved.drawn.all(invoice => entered.has(invoice.id))
-      and evaluation.evaluate(saved, entered).verdict is :accept
+      and evaluate(saved, entered).verdict is :accept
   }
 
   audit = folder.read_plan()
-  findings = evaluation.evaluate(audit, folder.read_corrections(audit))
-  io.write_stdout(report.describe_evaluation(audit, findings))
-  findings.verdict.exit_code
+  evaluation = evaluate(audit, folder.read_corrections(audit))
+  io.write_stdout(report.describe_evaluation(audit, evaluation))
+  evaluation.verdict.exit_code
 }
 
 fn print_causes(folder: Folder) -> u8 {
@@ -130,11 +130,11 @@ fn print_causes(folder: Folder) -> u8 {
 
   audit = folder.read_plan()
   (corrections, cause_cells) = folder.read_corrections_and_causes(audit)
-  findings = evaluation.evaluate(audit, corrections)
-  over = causes.break_down(audit, findings, :overcharge, cause_cells)
-  under = causes.break_down(audit, findings, :undercharge, cause_cells)
-  io.write_stdout(report.describe_causes(audit, findings, over, under))
-  if findings.unchecked.is_empty() { 0 } else { Verdict.finish_checking.exit_code }
+  evaluation = evaluate(audit, corrections)
+  over = causes.break_down(audit, evaluation, :overcharge, cause_cells)
+  under = causes.break_down(audit, evaluation, :undercharge, cause_cells)
+  io.write_stdout(report.describe_causes(audit, evaluation, over, under))
+  if evaluation.unchecked.is_empty() { 0 } else { Verdict.finish_checking.exit_code }
 }
 
 fn print_errors(invoices: cli.File, folder: Folder) -> u8 {
@@ -160,12 +160,12 @@ fn print_errors(invoices: cli.File, folder: Folder) -> u8 {
   details = billing.read_details(text, Set.of(wrong.map(check => check.invoice.id)))
   io.write_stdout(errors.to_csv(wrong, cause_cells, details))
 
-  lost = evaluation.lost_among(audit.drawn, corrections).size
+  lost = lost_among(audit.drawn, corrections).size
   if lost > 0 {
     io.print_error("billing-audit: {lost.with_noun("invoice")} lost, and not listed")
   }
 
-  unchecked = evaluation.unchecked_among(audit.drawn, corrections).size
+  unchecked = unchecked_among(audit.drawn, corrections).size
   if unchecked == 0 { return 0 }
   io.print_error("billing-audit: {unchecked.with_noun("invoice")} unchecked, so more may be wrong")
   Verdict.finish_checking.exit_code

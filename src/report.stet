@@ -2,7 +2,7 @@
 import printf
 import unicode
 import ./bounds { Range }
-import ./causes { Breakdown, Cause, Projected }
+import ./causes { Breakdown, Cause, Share }
 import ./estimates { Estimate }
 import ./evaluation { Estimates, Evaluation, Found, Lost, Projection, Projections }
 import ./forecast
@@ -57,13 +57,13 @@ fn sample_line(plan: Plan) -> Text {
 
 pub fn describe_evaluation(plan: Plan, evaluation: Evaluation) -> Text {
   lost = evaluation.lost()
-  findings = match evaluation.projections {
-    none => unfinished(evaluation)
-    some(_) if evaluation.coverage is :whole_run => whole_run(evaluation, lost)
-    some(projections) => projected(evaluation, projections, plan.invoice_count())
+  body = match evaluation.projections {
+    none => describe_unfinished(evaluation)
+    some(_) if evaluation.coverage is :whole_run => describe_whole_run(evaluation, lost)
+    some(projections) => describe_sample(evaluation, projections, plan.invoice_count())
   }
 
-  "{describe_plan(plan)}\n{lost_paragraph(lost)}{findings}\n{describe_verdict(plan, evaluation)}\n"
+  "{describe_plan(plan)}\n{lost_paragraph(lost)}{body}\n{describe_verdict(plan, evaluation)}\n"
 }
 
 fn lost_paragraph(lost: Lost) -> Text {
@@ -87,7 +87,7 @@ fn unchecked_lines(evaluation: Evaluation) -> Text {
     """
 }
 
-fn unfinished(evaluation: Evaluation) -> Text {
+fn describe_unfinished(evaluation: Evaluation) -> Text {
   """
     {unchecked_lines(evaluation)}
     {found_line("Overcharges so far", evaluation.overcharges)}
@@ -96,7 +96,7 @@ fn unfinished(evaluation: Evaluation) -> Text {
     """
 }
 
-fn whole_run(evaluation: Evaluation, lost: Lost) -> Text {
+fn describe_whole_run(evaluation: Evaluation, lost: Lost) -> Text {
   summary: Text = if lost.count == 0 {
     "Every invoice in the run was checked, so there's nothing to estimate."
   } else {
@@ -112,10 +112,10 @@ fn whole_run(evaluation: Evaluation, lost: Lost) -> Text {
     """
 }
 
-fn projected(evaluation: Evaluation, projections: Projections, run_size: Int) -> Text {
+fn describe_sample(evaluation: Evaluation, projections: Projections, run_size: Int) -> Text {
   var sections: List<Text> = [
-    direction("Overcharges", evaluation.overcharges, projections.overcharges, run_size),
-    direction("Undercharges", evaluation.undercharges, projections.undercharges, run_size),
+    projection_section("Overcharges", evaluation.overcharges, projections.overcharges, run_size),
+    projection_section("Undercharges", evaluation.undercharges, projections.undercharges, run_size),
   ]
   if evaluation.overcharges.count + evaluation.undercharges.count > 0 {
     rows = estimate_rows(projections.net, at_least: none)
@@ -134,7 +134,7 @@ fn projected(evaluation: Evaluation, projections: Projections, run_size: Int) ->
     """
 }
 
-fn direction(title: Str, found: Found, projection: Projection, run_size: Int) -> Text {
+fn projection_section(title: Str, found: Found, projection: Projection, run_size: Int) -> Text {
   Projection { estimates, cents, likely_rate, invoices } = projection
   highest_rate = rate(invoices.high, run_size, :up)
   if found.count == 0 {
@@ -161,16 +161,17 @@ fn estimate_rows(both: Estimates, at_least: i128?) -> List<List<Text>> {
 
 fn estimate_row(label: Str, estimate: Estimate?, at_least: i128?) -> List<Text> {
   some(Estimate { value, margin }) = estimate else return [label, "n/a", "n/a", "n/a"]
-  some(width) = margin else return [label, format_cents(bounds.whole(value)), "n/a", "n/a"]
-  var low = bounds.whole(value - width)
+  some(width) =
+    margin else return [label, format_cents(bounds.to_nearest_integer(value)), "n/a", "n/a"]
+  var low = bounds.to_nearest_integer(value - width)
 
   // A lower bound below the errors that were actually found says nothing.
-  if at_least is some(found) { low = max(low, min(found, bounds.whole(value))) }
+  if at_least is some(found) { low = max(low, min(found, bounds.to_nearest_integer(value))) }
   [
     label,
-    format_cents(bounds.whole(value)),
+    format_cents(bounds.to_nearest_integer(value)),
     format_cents(low),
-    format_cents(bounds.whole(value + width)),
+    format_cents(bounds.to_nearest_integer(value + width)),
   ]
 }
 
@@ -235,7 +236,8 @@ pub fn describe_causes(
     ("Undercharges", evaluation.undercharges, projections?.undercharges, under),
   ] {
     sections.push(match projection {
-      some(unseen) if found.count == 0 => direction(title, found, unseen, plan.invoice_count())
+      some(unseen) if found.count == 0 =>
+        projection_section(title, found, unseen, plan.invoice_count())
       else => "{found_line("{title}{so_far}", found)}\n{cause_table(breakdown)}"
     })
   }
@@ -246,9 +248,7 @@ pub fn describe_causes(
 fn cause_table(breakdown: Breakdown) -> Text {
   if breakdown.causes.is_empty() { return "" }
   var rows: List<List<Text>> = [["  Cause", "Found", "Amount"]]
-  if breakdown.all.projected is not none {
-    rows[0].append(["Invoices", "Estimate", "Lower", "Upper"])
-  }
+  if breakdown.all.share is not none { rows[0].append(["Invoices", "Estimate", "Lower", "Upper"]) }
 
   for cause in breakdown.causes { rows.push(cause_row(cause)) }
   rows.push(cause_row(breakdown.all))
@@ -257,7 +257,7 @@ fn cause_table(breakdown: Breakdown) -> Text {
 
 fn cause_row(cause: Cause) -> List<Text> {
   found: List<Text> = ["  {cause.name}", cause.found.with_commas(), format_cents(cause.cents)]
-  some(Projected { invoices, estimate, cents }) = cause.projected else return found
+  some(Share { invoices, estimate, cents }) = cause.share else return found
   amounts = [estimate, cents.low, cents.high][..].map(format_cents)
   found + [invoices.text().with_commas()] + amounts
 }

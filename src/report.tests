@@ -128,7 +128,7 @@ test "the report never claims more than the lost invoices' records could bear ou
 }
 
 // Each ten drawn invoices are overcharged by these cents, or lost where there's none.
-fn findings_at_rate(audit: Plan, errors: [u8?; 10]) -> Evaluation {
+fn evaluate_at_rate(audit: Plan, errors: [u8?; 10]) -> Evaluation {
   var corrections: Corrections = Map()
   for at, invoice in audit.drawn {
     entry = errors[at % 10].map(cents => Entry.amount(invoice.amount - Money.units(cents)))
@@ -149,18 +149,18 @@ test "at the same rates, the suggested size decides, or else not even the whole 
   run = run_of(List.filled(300, Amount(Money.units(cents))))
   request = Request { size: 20, very_large: 10, allowance: Allowance(Money.units(allowance)) }
   var audit = plan.draw(run, terms, request)
-  first = findings_at_rate(audit, errors)
+  first = evaluate_at_rate(audit, errors)
   (low, high) = (first.overcharges.run_at_least, first.cautious_bound)
   if low == high { return }
   audit.terms.tolerance = Money.units(Int(low + (high - low) * place / 256))
 
-  text = describe_verdict(audit, findings_at_rate(audit, errors))
+  text = describe_verdict(audit, evaluate_at_rate(audit, errors))
   expect text.starts_with("Verdict: SAMPLE MORE")
   if text.strip_suffix(" should decide it.")?.words().last() is some(digits) {
     size = digits.to_int() else panic("it's a size")
-    expect findings_at_rate(audit.extended(run, size), errors).verdict is :accept | :reject
+    expect evaluate_at_rate(audit.extended(run, size), errors).verdict is :accept | :reject
   } else {
-    expect findings_at_rate(audit.extended(run, 300), errors).verdict == :find_records
+    expect evaluate_at_rate(audit.extended(run, 300), errors).verdict == :find_records
     expect text.ends_with("no sample would decide it, so look for the lost records first.")
   }
 }

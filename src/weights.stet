@@ -21,7 +21,7 @@ pub fn Weights.new(strata: [Stratum]) -> Weights {
 }
 
 // `totals` has what was found in each band.
-pub fn Weights.project(self, totals: [i128]) -> Exact {
+pub fn Weights.exact_total(self, totals: [i128]) -> Exact {
   var sum = Integer.from_int(0)
   for band, total in totals {
     if total != 0 {
@@ -35,13 +35,13 @@ pub fn Weights.project(self, totals: [i128]) -> Exact {
 }
 
 // The projection to the nearest whole number, with halves rounded up.
-pub fn Weights.project_to_nearest(self, totals: [i128]) -> i128 {
-  exact = @project(totals)
+pub fn Weights.total_to_nearest(self, totals: [i128]) -> i128 {
+  exact = @exact_total(totals)
   exact.floor + if exact.remainder.mul_int(2).compare(@denominator) >= 0 { 1 } else { 0 }
 }
 
-pub fn Weights.project_up(self, totals: [i128]) -> i128 {
-  exact = @project(totals)
+pub fn Weights.total_rounded_up(self, totals: [i128]) -> i128 {
+  exact = @exact_total(totals)
   exact.floor + if exact.remainder.is_zero() { 0 } else { 1 }
 }
 

@@ -7,19 +7,19 @@ fn weights_of(bands: [(Size, Size)]) -> Weights {
 
 test "a projection that's a whole number isn't rounded down" {
   // In floats, 61 / 7 × 7 is just below 61.
-  expect weights_of([(61, 7)]).project([7]).floor == 61
-  expect weights_of([(10, 3), (11, 3)]).project([1, 1]).floor == 7
+  expect weights_of([(61, 7)]).exact_total([7]).floor == 61
+  expect weights_of([(10, 3), (11, 3)]).exact_total([1, 1]).floor == 7
 }
 
 test "halves are rounded up" {
-  expect weights_of([(10, 4)]).project_to_nearest([1]) == 3
-  expect weights_of([(4, 3), (7, 6)]).project_to_nearest([1, 1]) == 3
-  expect weights_of([(249, 100)]).project_to_nearest([1]) == 2
+  expect weights_of([(10, 4)]).total_to_nearest([1]) == 3
+  expect weights_of([(4, 3), (7, 6)]).total_to_nearest([1, 1]) == 3
+  expect weights_of([(249, 100)]).total_to_nearest([1]) == 2
 }
 
 test "the common denominator may be too large for an i128" {
   weights = weights_of(List.filled(40, (102, 101)))
-  expect weights.project(List.filled(40, 101)).floor == 40 * 102
+  expect weights.exact_total(List.filled(40, 101)).floor == 40 * 102
 }
 
 fn in_tenths(tenths: [Int]) -> List<Exact> {
