@@ -6,7 +6,7 @@
 // hiding.
 import ./bands { Allowance }
 import ./distributions { Tail }
-import ./strata { Check, Measure, Stratum, overcharges_in, undercharges_in }
+import ./strata { Check, Direction, Stratum, overcharges_in, undercharges_in }
 
 // What one band's sample says about its errors, which are never negative. No error among the
 // invoices that weren't drawn is taken to be above `cap`.
@@ -16,8 +16,7 @@ pub data Evidence { count: Size, drawn: Size, errors: List<Size>, cap: Size }
 pub data Range { low: i128, high: i128 }
 
 // The evidence on the errors' total, in cents.
-pub fn gather(strata: [Stratum], direction: Measure, allowance: Allowance) -> List<Evidence> {
-  require direction is not :net
+pub fn gather(strata: [Stratum], direction: Direction, allowance: Allowance) -> List<Evidence> {
   claim if direction is :overcharge {
     found(result) == strata.sum(stratum => overcharges_in(stratum.checks))
   }
@@ -30,7 +29,7 @@ pub fn gather(strata: [Stratum], direction: Measure, allowance: Allowance) -> Li
     == strata.any(stratum => stratum.drawn < stratum.band.count)
   claim result.all(band => band.cap >= allowance.units)
 
-  gather_by(strata, allowance, check => Size(check.error(direction)))
+  gather_by(strata, allowance, check => check.error(direction))
 }
 
 // The evidence if each invoice's error were the cents that `error` gives.

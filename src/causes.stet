@@ -6,7 +6,7 @@ import ./plan { Plan, Positive }
 import ./problem { problem }
 import ./sheet { CauseCells }
 import ./split { Part, split_error }
-import ./strata { Check, Measure, Stratum, overcharges_in, undercharges_in }
+import ./strata { Check, Direction, Stratum, overcharges_in, undercharges_in }
 import ./weights { Exact, Weights, round_to_total }
 
 // `found` drawn invoices have this cause, for `cents` in total. `share` is none while an
@@ -30,11 +30,9 @@ data Group { name: Text, findings: List<Finding> }
 pub fn break_down(
   plan: Plan,
   evaluation: Evaluation,
-  direction: Measure,
+  direction: Direction,
   cells: CauseCells,
 ) -> Breakdown {
-  require direction is not :net
-
   // No cent is lost, or counted under two causes.
   claim if succeeds {
     result.causes.sum(cause => cause.cents) == errors_in(evaluation.strata, direction)
@@ -115,19 +113,18 @@ fn invoices_in(evidence: [Evidence], weights: Weights) -> i128 {
   weights.total_to_nearest(evidence.map(band => i128(band.errors.size)))
 }
 
-spec fn errors_in(strata: [Stratum], direction: Measure) -> Int {
+spec fn errors_in(strata: [Stratum], direction: Direction) -> Int {
   strata.sum(stratum => errors_among(stratum.checks, direction))
 }
 
-spec fn errors_among(checks: [Check], direction: Measure) -> Int {
+spec fn errors_among(checks: [Check], direction: Direction) -> Int {
   if direction is :overcharge { overcharges_in(checks) } else { undercharges_in(checks) }
 }
 
 spec fn total_of(findings: [Finding]) -> Int { findings.sum(finding => finding.cents) }
 
 // Returns each cause's findings, in order of name.
-fn group(strata: [Stratum], direction: Measure, cells: CauseCells) -> List<Group> {
-  require direction is not :net
+fn group(strata: [Stratum], direction: Direction, cells: CauseCells) -> List<Group> {
   claim if succeeds {
     result.sum(cause => total_of(cause.findings)) == errors_in(strata, direction)
   }

@@ -91,7 +91,7 @@ test "the rows match a plain reading of the rules, in a second round" (
   }
 
   causes = rows.map(row => row.0).sorted_by(cause => (-estimate_of(cause), cause.name[..]))
-  direction: Measure = if is_over { :overcharge } else { :undercharge }
+  direction: Direction = if is_over { :overcharge } else { :undercharge }
   expect break_down(audit, evaluation, direction, cells_for(audit, faults))
     == Breakdown { causes, all }
 }
@@ -112,7 +112,7 @@ test "lost invoices get the row that 0.00 and a cause of their own would, whatev
     named[invoice.id] = CauseCell { text: "(lost)", sheet_name: "sheet", line: at }
   }
 
-  direction: Measure = if is_over { :overcharge } else { :undercharge }
+  direction: Direction = if is_over { :overcharge } else { :undercharge }
   expect break_down(audit, evaluate(audit, with_lost), direction, cells_for(audit, faults))
     == break_down(audit, evaluate(audit, with_zeros), direction, named)
 }

@@ -3,47 +3,47 @@
 import math
 import ./distributions { Tail }
 import ./plan { Percent }
-import ./strata { Check, Measure, Stratum }
+import ./strata { Check, Direction, Stratum }
 import ./weights { Weights }
 
 // The bounds are `margin` either side of `value`, in cents. If the sample shows no variation, the
 // formula's margin is zero, which would claim a certainty that no sample gives. It's none instead.
 pub data Estimate { value: F64, margin: F64? }
 
-// Projects each band's mean error over all its invoices.
-pub fn difference(strata: [Stratum], measure: Measure, tail: Tail) -> Estimate {
+// Projects each band's mean error over all its invoices. `error` gives a drawn invoice's, in cents.
+pub fn difference(strata: [Stratum], tail: Tail, error: fn(Check) -> Int) -> Estimate {
   require strata.all(stratum => stratum.checks.size == stratum.drawn)
 
   Estimate {
-    value: weighted_sum(strata, check => F64(check.error(measure))),
-    margin: margin(strata, tail, check => F64(check.error(measure))),
+    value: weighted_sum(strata, check => F64(error(check))),
+    margin: margin(strata, tail, check => F64(error(check))),
   }
 }
 
 // Applies the sample's error per unit billed to the amount that's known to have been billed. Bands
 // that were drawn in full are added as they are. Returns none if the others have nothing billed in
 // the sample.
-pub fn ratio(strata: [Stratum], measure: Measure, tail: Tail) -> Estimate? {
+pub fn ratio(strata: [Stratum], tail: Tail, error: fn(Check) -> Int) -> Estimate? {
   require strata.all(stratum => stratum.checks.size == stratum.drawn)
 
   full = strata.filter(stratum => stratum.is_drawn_in_full())
   partial = strata.filter(stratum => not stratum.is_drawn_in_full())
   projected_billing = weighted_sum(partial, billed)
   if projected_billing == 0 { return none }
-  rate = weighted_sum(partial, check => F64(check.error(measure))) / projected_billing
+  rate = weighted_sum(partial, check => F64(error(check))) / projected_billing
   known_billing = math.sum_of(partial, stratum => F64(stratum.band.total.units))
   Estimate {
-    value: weighted_sum(full, check => F64(check.error(measure))) + rate * known_billing,
-    margin: margin(partial, tail, check => F64(check.error(measure)) - rate * billed(check)),
+    value: weighted_sum(full, check => F64(error(check))) + rate * known_billing,
+    margin: margin(partial, tail, check => F64(error(check)) - rate * billed(check)),
   }
 }
 
 // Estimates the share of the run's invoices that have this kind of error, rounded up. In floats, a
 // rate that's exactly 7% could be rounded up to 7.01%.
-pub fn error_rate(strata: [Stratum], measure: Measure) -> Percent {
+pub fn error_rate(strata: [Stratum], direction: Direction) -> Percent {
   require strata.all(stratum => stratum.checks.size == stratum.drawn)
 
-  wrong = strata.map(stratum => stratum.checks.count(check => check.error(measure) != 0))
+  wrong = strata.map(stratum => stratum.checks.count(check => check.error(direction) > 0))
   scaled = Weights(strata).total_rounded_up(wrong.map(count => i128(count) * 10_000))
 
   // Rounding up before a division by a whole number doesn't change what that rounds up to.

@@ -8,7 +8,7 @@ import ./distributions { Tail }
 import ./estimates { Estimate }
 import ./money { Amount }
 import ./plan { Percent, Plan }
-import ./strata { Check, Measure, Stratum, at_stake_in, overcharges_in, undercharges_in }
+import ./strata { Check, Direction, Stratum, at_stake_in, overcharges_in, undercharges_in }
 import ./verdict { Coverage, Verdict }
 
 // An invoice's correct amount, or that the records to work it out from are gone.
@@ -145,7 +145,7 @@ pub fn evaluate(plan: Plan, corrections: Corrections) -> Evaluation {
     Projections {
       overcharges: project(strata, :overcharge, over, over_cents, tail),
       undercharges: project(strata, :undercharge, under, under_cents, tail),
-      net: estimate(strata, :net, tail),
+      net: estimate(strata, tail, check => check.net_error()),
     }
   } else {
     none
@@ -262,7 +262,7 @@ fn found(evidence: [Evidence], cents: Range) -> Found {
 
 fn project(
   strata: [Stratum],
-  direction: Measure,
+  direction: Direction,
   evidence: [Evidence],
   cents: Range,
   tail: Tail,
@@ -271,16 +271,16 @@ fn project(
   claim if evidence.any(band => band.drawn < band.count) { result.invoices.high >= 1 }
 
   Projection {
-    estimates: estimate(strata, direction, tail),
+    estimates: estimate(strata, tail, check => check.error(direction)),
     cents,
     likely_rate: estimates.error_rate(strata, direction),
     invoices: bounds.range(evidence.map(band => band.counted()), tail),
   }
 }
 
-fn estimate(strata: [Stratum], measure: Measure, tail: Tail) -> Estimates {
+fn estimate(strata: [Stratum], tail: Tail, error: fn(Check) -> Int) -> Estimates {
   Estimates {
-    difference: estimates.difference(strata, measure, tail),
-    ratio: estimates.ratio(strata, measure, tail),
+    difference: estimates.difference(strata, tail, error),
+    ratio: estimates.ratio(strata, tail, error),
   }
 }

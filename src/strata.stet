@@ -6,16 +6,16 @@ import ./money { Amount }
 // An invoice and the amount that it should have had, which is only assumed if it's lost.
 pub data Check { invoice: Invoice, correct: Amount, is_lost: Bool = false }
 
-// In `net`, an undercharge counts against the overcharges. In the others, it can't.
-pub type Measure = overcharge | undercharge | net
+pub type Direction = overcharge | undercharge
 
-// Returns the error in cents.
-pub fn Check.error(self, measure: Measure) -> Int {
-  excess = @invoice.amount.units - @correct.units
-  match measure {
-    :overcharge => max(excess, 0)
-    :undercharge => max(-excess, 0)
-    :net => excess
+// The error in cents, which is negative for an undercharge.
+pub fn Check.net_error(self) -> Int { @invoice.amount.units - @correct.units }
+
+// The error in cents, or 0 if it's in the other direction.
+pub fn Check.error(self, direction: Direction) -> Size {
+  match direction {
+    :overcharge => max(@net_error(), 0)
+    :undercharge => max(-@net_error(), 0)
   }
 }
 

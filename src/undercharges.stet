@@ -57,9 +57,7 @@ spec fn have_same_bounds(one: Evaluation, other: Evaluation) -> Bool {
   }
 }
 
-spec fn overcharges_of(checks: [Check]) -> [Size] {
-  checks.map(check => Size(check.error(:overcharge)))
-}
+spec fn overcharges_of(checks: [Check]) -> [Size] { checks.map(check => check.error(:overcharge)) }
 
 spec fn cautious_of(checks: [Check], allowance: Allowance) -> [Size] {
   checks.map(check => check.cautious_overcharge(allowance))
