@@ -1,7 +1,7 @@
 // Breaks the overcharges, or the undercharges, down by what caused them.
 import ./bands { Allowance }
 import ./bounds { Evidence, Range }
-import ./evaluation { Evaluation }
+import ./evaluation { Evaluation, Figures }
 import ./plan { Plan, Positive }
 import ./problem { problem }
 import ./sheet { CauseCells }
@@ -43,11 +43,7 @@ pub fn break_down(
   }
 
   strata = evaluation.strata
-  (found, projection) = if direction is :overcharge {
-    (evaluation.overcharges, evaluation.projections?.overcharges)
-  } else {
-    (evaluation.undercharges, evaluation.projections?.undercharges)
-  }
+  Figures { found, projection } = evaluation.figures(direction)
 
   // The groups' order settles ties, in both the rounding and the rows.
   groups = group(strata, direction, cells)
@@ -55,10 +51,10 @@ pub fn break_down(
   var causes = groups.map(tally)
   prove causes.sum(cause => cause.cents) == errors_in(strata, direction)
 
-  if projection is some(whole_run) and evaluation.coverage is :sample {
-    estimate = bounds.to_nearest_integer(whole_run.estimates.difference.value)
+  if projection is some(reported) {
+    estimate = bounds.to_nearest_integer(reported.estimates.difference.value)
     invoices = invoices_in(bounds.gather(strata, direction, plan.allowance), Weights(strata))
-    all.share = Share { invoices, estimate, cents: whole_run.cents }
+    all.share = Share { invoices, estimate, cents: reported.cents }
     shares = share_out(groups, evaluation, plan.allowance, estimate)
     spec amounts = causes.map(cause => cause.cents)
     causes = List.filled_by(causes.size, at => Cause { ..causes[at], share: shares[at] })

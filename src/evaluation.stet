@@ -67,6 +67,18 @@ pub data Evaluation {
   verdict: Verdict,
 }
 
+// What there is to show of one direction. It has no projection while an invoice is unchecked, or if
+// the whole run was drawn.
+pub data Figures { found: Found, projection: Projection? }
+
+pub fn Evaluation.figures(self, direction: Direction) -> Figures {
+  shown = if @coverage is :sample { @projections } else { none }
+  match direction {
+    :overcharge => Figures { found: @overcharges, projection: shown?.overcharges }
+    :undercharge => Figures { found: @undercharges, projection: shown?.undercharges }
+  }
+}
+
 // How many invoices are lost, and the cents of overcharges that the figures count for them.
 pub data Lost { count: Int, cents: i128 }
 

@@ -134,7 +134,7 @@ fn print_causes(folder: Folder) -> u8 {
   over = causes.break_down(audit, evaluation, :overcharge, cause_cells)
   under = causes.break_down(audit, evaluation, :undercharge, cause_cells)
   io.write_stdout(report.describe_causes(audit, evaluation, over, under))
-  if evaluation.unchecked.is_empty() { 0 } else { Verdict.finish_checking.exit_code }
+  if evaluation.coverage is :unfinished { Verdict.finish_checking.exit_code } else { 0 }
 }
 
 fn print_errors(invoices: cli.File, folder: Folder) -> u8 {

@@ -3,11 +3,13 @@ import printf
 import unicode
 import ./bounds { Range }
 import ./causes { Breakdown, Cause, Share }
+import ./distributions { Tail }
 import ./estimates { Estimate }
-import ./evaluation { Estimates, Evaluation, Found, Lost, Projection, Projections }
+import ./evaluation { Estimates, Evaluation, Figures, Lost, Projection }
 import ./forecast
 import ./money { format_cents }
 import ./plan { Percent, Plan }
+import ./strata { Direction }
 
 // What `draw` and `extend` print.
 pub fn describe_round(plan: Plan, sheet_name: Str) -> Text {
@@ -55,12 +57,18 @@ fn sample_line(plan: Plan) -> Text {
   "Sample:     {size}, from seed {plan.terms.seed}, in {plan.rounds.with_noun("round")}"
 }
 
+// What `report` prints.
 pub fn describe_evaluation(plan: Plan, evaluation: Evaluation) -> Text {
   lost = evaluation.lost()
-  body = match evaluation.projections {
-    none => describe_unfinished(evaluation)
-    some(_) if evaluation.coverage is :whole_run => describe_whole_run(evaluation, lost)
-    some(projections) => describe_sample(evaluation, projections, plan.invoice_count())
+  sections = Direction.all[..].map(direction => {
+    found_lines(evaluation, direction, plan.invoice_count())
+      + projection_table(evaluation.figures(direction), plan.invoice_count())
+  })
+
+  body = match evaluation.coverage {
+    :unfinished => "{unchecked_lines(evaluation)}\n{sections.join("")}"
+    :sample => "{sections.join("\n")}\n{net_paragraph(evaluation)}{footnote(evaluation.tail)}"
+    :whole_run => "{whole_run_line(lost)}\n\n{sections.join("")}"
   }
 
   "{describe_plan(plan)}\n{lost_paragraph(lost)}{body}\n{describe_verdict(plan, evaluation)}\n"
@@ -70,11 +78,6 @@ fn lost_paragraph(lost: Lost) -> Text {
   if lost.count == 0 { return "" }
   invoices = lost.count.with_noun("invoice")
   "Lost: {invoices}, counted as overcharged by {format_cents(lost.cents)}\n\n"
-}
-
-fn found_line(title: Str, found: Found) -> Text {
-  if found.count == 0 { return "{title}: none found" }
-  "{title}: {found.count.with_commas()} found, for {format_cents(found.cents)}"
 }
 
 fn unchecked_lines(evaluation: Evaluation) -> Text {
@@ -87,68 +90,63 @@ fn unchecked_lines(evaluation: Evaluation) -> Text {
     """
 }
 
-fn describe_unfinished(evaluation: Evaluation) -> Text {
-  """
-    {unchecked_lines(evaluation)}
-    {found_line("Overcharges so far", evaluation.overcharges)}
-    {found_line("Undercharges so far", evaluation.undercharges)}
-
-    """
-}
-
-fn describe_whole_run(evaluation: Evaluation, lost: Lost) -> Text {
-  summary: Text = if lost.count == 0 {
+fn whole_run_line(lost: Lost) -> Text {
+  if lost.count == 0 {
     "Every invoice in the run was checked, so there's nothing to estimate."
   } else {
     "Every invoice in the run was drawn, but {lost.count.with_commas()} couldn't be checked."
   }
+}
 
+table title_of(direction: Direction) -> Str {
+  :overcharge  => "Overcharges"
+  :undercharge => "Undercharges"
+}
+
+// Says what was found in one direction. If a sample found nothing, it says what could be unseen.
+fn found_lines(evaluation: Evaluation, direction: Direction, run_size: Int) -> Text {
+  Figures { found, projection } = evaluation.figures(direction)
+  so_far = if evaluation.coverage is :unfinished { " so far" } else { "" }
+  title = "{title_of(direction)}{so_far}"
+  if found.count > 0 {
+    return "{title}: {found.count.with_commas()} found, for {format_cents(found.cents)}\n"
+  }
+
+  unseen = projection else return "{title}: none found\n"
+  highest_rate = rate(unseen.invoices.high, run_size, :up)
   """
-    {summary}
-
-    {found_line("Overcharges", evaluation.overcharges)}
-    {found_line("Undercharges", evaluation.undercharges)}
+    {title}: none found, which doesn't show that there are none
+      They could affect up to {highest_rate} of invoices, and come to as much as {format_cents(unseen.cents.high)}.
 
     """
 }
 
-fn describe_sample(evaluation: Evaluation, projections: Projections, run_size: Int) -> Text {
-  var sections: List<Text> = [
-    projection_section("Overcharges", evaluation.overcharges, projections.overcharges, run_size),
-    projection_section("Undercharges", evaluation.undercharges, projections.undercharges, run_size),
-  ]
-  if evaluation.overcharges.count + evaluation.undercharges.count > 0 {
-    rows = estimate_rows(projections.net, at_least: none)
-    sections.push("Overcharges less undercharges\n{numeric_table(rows)}")
-  }
+fn projection_table(figures: Figures, run_size: Int) -> Text {
+  if figures.found.count == 0 { return "" }
+  some(Projection { estimates, cents, likely_rate, invoices }) = figures.projection else return ""
+  lowest_rate = rate(invoices.low, run_size, :down)
+  highest_rate = rate(invoices.high, run_size, :up)
+  var rows = estimate_rows(estimates, at_least: figures.found.cents)
+  rows.push(["  Conservative", "", format_cents(cents.low), format_cents(cents.high)])
+  rows.push(["  Error rate", "{likely_rate}%", lowest_rate, highest_rate])
+  numeric_table(rows)
+}
 
+fn net_paragraph(evaluation: Evaluation) -> Text {
+  if evaluation.overcharges.count + evaluation.undercharges.count == 0 { return "" }
+  net = evaluation.projections?.net else panic("a sample with nothing unchecked is projected")
+  "Overcharges less undercharges\n{numeric_table(estimate_rows(net, at_least: none))}\n"
+}
+
+fn footnote(tail: Tail) -> Text {
   // The small addition keeps a float just under 95 from being rounded down to 94.99.
-  level =
-    Percent.from_float(100 - 200 * evaluation.tail + 1e-11, :down) else panic("it's below 100")
+  level = Percent.from_float(100 - 200 * tail + 1e-11, :down) else panic("it's below 100")
   """
-    {sections.join("\n")}
     Bounds are two-sided, at {level.text().without_trailing_zeros()}% confidence. The difference and ratio bounds are too narrow
     when errors are few, so the verdict uses the conservative ones. Those assume that no unseen
     error is larger than the allowance, or its band's largest invoice or error if that's more.
 
     """
-}
-
-fn projection_section(title: Str, found: Found, projection: Projection, run_size: Int) -> Text {
-  Projection { estimates, cents, likely_rate, invoices } = projection
-  highest_rate = rate(invoices.high, run_size, :up)
-  if found.count == 0 {
-    return """
-      {found_line(title, found)}, which doesn't show that there are none
-        They could affect up to {highest_rate} of invoices, and come to as much as {format_cents(cents.high)}.
-
-      """
-  }
-
-  var rows = estimate_rows(estimates, at_least: found.cents)
-  rows.push(["  Conservative", "", format_cents(cents.low), format_cents(cents.high)])
-  rows.push(["  Error rate", "{likely_rate}%", rate(invoices.low, run_size, :down), highest_rate])
-  "{found_line(title, found)}\n{numeric_table(rows)}"
 }
 
 fn estimate_rows(both: Estimates, at_least: i128?) -> List<List<Text>> {
@@ -161,18 +159,14 @@ fn estimate_rows(both: Estimates, at_least: i128?) -> List<List<Text>> {
 
 fn estimate_row(label: Str, estimate: Estimate?, at_least: i128?) -> List<Text> {
   some(Estimate { value, margin }) = estimate else return [label, "n/a", "n/a", "n/a"]
-  some(width) =
-    margin else return [label, format_cents(bounds.to_nearest_integer(value)), "n/a", "n/a"]
+  middle = bounds.to_nearest_integer(value)
+  width = margin else return [label, format_cents(middle), "n/a", "n/a"]
   var low = bounds.to_nearest_integer(value - width)
+  high = bounds.to_nearest_integer(value + width)
 
   // A lower bound below the errors that were actually found says nothing.
-  if at_least is some(found) { low = max(low, min(found, bounds.to_nearest_integer(value))) }
-  [
-    label,
-    format_cents(bounds.to_nearest_integer(value)),
-    format_cents(low),
-    format_cents(bounds.to_nearest_integer(value + width)),
-  ]
+  if at_least is some(found) { low = max(low, min(found, middle)) }
+  [label, format_cents(middle), format_cents(low), format_cents(high)]
 }
 
 fn rate(invoices: i128, run_size: Int, rounding: Round) -> Text {
@@ -228,20 +222,9 @@ pub fn describe_causes(
   under: Breakdown,
 ) -> Text {
   var sections: List<Text> = ["{sample_line(plan)}\n"]
-  if not evaluation.unchecked.is_empty() { sections.push(unchecked_lines(evaluation)) }
-  so_far = if evaluation.unchecked.is_empty() { "" } else { " so far" }
-  projections = if evaluation.coverage is :whole_run { none } else { evaluation.projections }
-  for (title, found, projection, breakdown) in [
-    ("Overcharges", evaluation.overcharges, projections?.overcharges, over),
-    ("Undercharges", evaluation.undercharges, projections?.undercharges, under),
-  ] {
-    sections.push(match projection {
-      some(unseen) if found.count == 0 =>
-        projection_section(title, found, unseen, plan.invoice_count())
-      else => "{found_line("{title}{so_far}", found)}\n{cause_table(breakdown)}"
-    })
-  }
-
+  if evaluation.coverage is :unfinished { sections.push(unchecked_lines(evaluation)) }
+  sections.push(found_lines(evaluation, :overcharge, plan.invoice_count()) + cause_table(over))
+  sections.push(found_lines(evaluation, :undercharge, plan.invoice_count()) + cause_table(under))
   sections.join("\n")
 }
 
@@ -249,7 +232,6 @@ fn cause_table(breakdown: Breakdown) -> Text {
   if breakdown.causes.is_empty() { return "" }
   var rows: List<List<Text>> = [["  Cause", "Found", "Amount"]]
   if breakdown.all.share is not none { rows[0].append(["Invoices", "Estimate", "Lower", "Upper"]) }
-
   for cause in breakdown.causes { rows.push(cause_row(cause)) }
   rows.push(cause_row(breakdown.all))
   numeric_table(rows)
