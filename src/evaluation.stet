@@ -163,6 +163,7 @@ pub fn evaluate(plan: Plan, corrections: Corrections) -> Evaluation {
     none
   }
 
+  proof large_bills_hide_nothing(plan.drawn, corrections, plan.allowance)
   cautious = verdict.cautious_range(over_cents, strata, plan.allowance, tail)
   Evaluation {
     strata,
@@ -204,6 +205,17 @@ spec fn at_stake(invoices: [Invoice], corrections: Corrections, allowance: Allow
     some(:lost) => max(max(invoice.amount.units.abs(), allowance.units), 1)
     none => 0
   })
+}
+
+// A lost bill of at least the allowance already counts for all that's at stake on it. A credit is
+// never such a bill, however large it is, since its amount is negative.
+proof fn large_bills_hide_nothing(
+  invoices: [Invoice],
+  corrections: Corrections,
+  allowance: Allowance,
+) {
+  claim at_stake(invoices, corrections, allowance) == overcharged(invoices, corrections)
+    or lost_among(invoices, corrections).any(invoice => invoice.amount < allowance)
 }
 
 // The checks of those among these invoices that are in the band at `home`.

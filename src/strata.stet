@@ -25,10 +25,12 @@ pub fn Check.cautious_overcharge(self, allowance: Allowance) -> Size {
   max(@error(:overcharge), hidden)
 }
 
-// Whether it may have been overcharged by more than the figures count. That's so of a lost bill
+// Whether any may have been overcharged by more than the figures count. That's so of a lost bill
 // that counts for less than the allowance, and of any lost credit, which counts as no overcharge.
-pub fn Check.may_hide_overcharge(self, allowance: Allowance) -> Bool {
-  @cautious_overcharge(allowance) > @error(:overcharge)
+pub fn may_hide_overcharges(checks: [Check], allowance: Allowance) -> Bool {
+  claim result == (at_stake_in(checks, allowance) > overcharges_in(checks))
+
+  checks.any(check => check.cautious_overcharge(allowance) > check.error(:overcharge))
 }
 
 pub spec fn overcharges_in(checks: [Check]) -> Int {
@@ -36,6 +38,8 @@ pub spec fn overcharges_in(checks: [Check]) -> Int {
 }
 
 pub spec fn at_stake_in(checks: [Check], allowance: Allowance) -> Int {
+  claim result >= overcharges_in(checks)
+
   checks.sum(check => check.cautious_overcharge(allowance))
 }
 

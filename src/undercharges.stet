@@ -24,9 +24,6 @@ pub proof fn undercharges_are_ignored(plan: Plan, one: Corrections, other: Corre
     same_evidence(a, b, plan.allowance)
   }
 
-  prove plan.drawn.filter(invoice => one.get(invoice.id) is some(:lost))
-    == plan.drawn.filter(invoice => other.get(invoice.id) is some(:lost))
-  prove lost_among(plan.drawn, one) == lost_among(plan.drawn, other)
   prove plan.drawn.all(invoice => one.has(invoice.id))
     == plan.drawn.all(invoice => other.has(invoice.id))
 }
@@ -92,6 +89,8 @@ proof fn same_evidence(one: [Stratum], other: [Stratum], allowance: Allowance) {
     a == b
   }
 
+  claim one.any(stratum => strata.may_hide_overcharges(stratum.checks, allowance))
+    == other.any(stratum => strata.may_hide_overcharges(stratum.checks, allowance))
   claim if verdict.cautious_evidence(one, allowance) returns a
       and verdict.cautious_evidence(other, allowance) returns b {
     a == b

@@ -3,7 +3,7 @@ import ./bands { Allowance }
 import ./bounds { Evidence, Range }
 import ./distributions { Tail }
 import ./plan { Confidence, Positive, Tolerance }
-import ./strata { Stratum, at_stake_in }
+import ./strata { Stratum, at_stake_in, may_hide_overcharges, overcharges_in }
 
 // An audit that's at `finish_checking` waits for its unchecked invoices, and one that's at
 // `find_records` for its lost ones. The user is given the same verdict for both.
@@ -40,8 +40,14 @@ pub fn cautious_range(
   allowance: Allowance,
   tail: Tail,
 ) -> Range {
+  spec counted = strata.sum(stratum => overcharges_in(stratum.checks))
+  spec at_stake = strata.sum(stratum => at_stake_in(stratum.checks, allowance))
+  claim result.low == conservative.low and result.high >= conservative.high
+  claim if conservative.high >= counted { result.high >= at_stake }
+  claim if at_stake == counted { result == conservative }
+
   // With nothing hidden, the evidence is the same, and working out its bound again only costs time.
-  if not strata.any(stratum => stratum.checks.any(check => check.may_hide_overcharge(allowance))) {
+  if not strata.any(stratum => may_hide_overcharges(stratum.checks, allowance)) {
     return conservative
   }
 
