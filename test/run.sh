@@ -27,18 +27,18 @@ expect_exit 0 draw run.csv audit --size 300 --seed 2027 --tolerance 1000000
 expect_exit 4 report audit
 sh "$examples/fill-sheet.sh" audit/sheet-1.csv
 expect_exit 3 report audit
-expect_exit 0 extend run.csv audit --size 600
+expect_exit 0 extend run.csv audit --size 680
 expect_exit 4 report audit
 sh "$examples/fill-sheet.sh" audit/sheet-2.csv
 expect_exit 0 report audit
-expect_equal rows "$(cat audit/sheet-*.csv | grep -c INV-)" 600
-expect_equal invoices "$(grep -ho 'INV-[0-9]*' audit/sheet-*.csv | sort -u | wc -l)" 600
+expect_equal rows "$(cat audit/sheet-*.csv | grep -c INV-)" 680
+expect_equal invoices "$(grep -ho 'INV-[0-9]*' audit/sheet-*.csv | sort -u | wc -l)" 680
 expect_equal 'very large invoices' "$(grep -c '^INV-.[02468]00000,' audit/sheet-1.csv)" 5
 
 expect_exit 0 causes audit
-expect_text 'roaming       4   18.00     9,425   42,410.35   8,269.83  742,332.61'
+expect_text 'roaming       4   18.00     8,295   37,325.43   7,278.30  658,964.17'
 expect_exit 0 errors run.csv audit
-expect_equal 'wrong invoices' "$(grep -c INV- out)" 19
+expect_equal 'wrong invoices' "$(grep -c INV- out)" 20
 
 # Checking the whole run gives the true totals.
 expect_exit 0 extend run.csv audit --size 1000000
