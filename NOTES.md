@@ -1,31 +1,25 @@
 # Notes
 
-## Open questions about the spec
-None.
-
 ## Rules that must always hold
 1. The bands' allocations add up to exactly the sample size that I asked for.
-2. No invoice is drawn twice, even when I sample more.
+2. No invoice is drawn twice, even when I sample more, and between them the sheets that I'm given
+   list exactly the sample, once each.
 3. Every very large invoice is in the sample.
-4. An unchecked or lost invoice never counts as correct.
-5. Finding no errors never tells me that the error rate is zero.
-6. Undercharges never hide overcharges.
-7. The same invoices, options and seed always give the same sample.
-8. Between them, the sheets that I'm given list exactly the sample, once each.
-9. While any invoice is undrawn, each conservative upper bound on an amount is at least what was
-   found plus the allowance.
-10. A run that's overcharged above my tolerance, by errors no larger than the allowance, is accepted
-    no more often than my confidence permits, even if they're all on zero bills. The owner has
-    accepted one exception, which README.md gives: rounds sized to accept, at 99.9% or more.
-11. Every cent found is under exactly one cause. For each kind of error, the causes' amounts and
+4. The same invoices, options and seed always give the same sample.
+5. An unchecked or lost invoice never counts as correct.
+6. Finding no errors never tells me that the error rate is zero. While any invoice is undrawn, each
+   conservative upper bound on an amount is at least what was found plus the allowance.
+7. Undercharges never hide overcharges.
+8. A run that's overcharged above my tolerance, by errors no larger than the allowance, is accepted
+   no more often than my confidence permits, even if they're all on zero bills. The owner has
+   accepted one exception, which README.md gives: rounds sized to accept, at 99.9% or more.
+9. The verdict's "at most" is never below what the lost invoices' true amounts would give, unless
+   one's overcharge exceeds both its size and the allowance.
+10. Every cent found is under exactly one cause. For each kind of error, the causes' amounts and
     estimates add up exactly to the report's.
-12. The list of errors has each invoice that was found wrong once, and no other.
-13. Nothing in the `cause` column changes a sample or a report.
-14. A lost invoice is never on the list to refund.
-15. An audit with no lost invoices gives the same answers as before invoices could be lost, apart
-    from the estimated error rate.
-16. The verdict's "at most" is never below what the lost invoices' true amounts would give, unless
-    one's overcharge exceeds both its size and the allowance.
+11. Nothing in the `cause` column changes a sample or a report.
+12. The list of errors has each invoice that was found wrong once, and no other, so a lost invoice
+    is never on it.
 
 ## Other rules
 - An amount, in a file or an option, has a point and no separators, at most two decimal places and
@@ -43,15 +37,14 @@ None.
 - The seed, tolerance, confidence, bands, very large amount and allowance are fixed by the first
   draw.
 - A sample can be extended whatever its verdict, and its size chosen after seeing the last round,
-  but only from the very same invoices. A saved plan whose bands or sample don't match them is
-  refused as damaged.
-- A plan whose values have changed since it was saved is refused as damaged. One from before plans
-  had a checksum is still read, and gains one when it's extended.
+  but only from the very same invoices.
+- A plan with no checksum is read, and gains one when it's extended. A plan with no allowance has
+  one of 0.00, and `--allowance 0` repeats its draw.
 - A sheet's rows and columns may be reordered, and columns added. A missing row is unchecked. A row
   that's repeated, isn't in the sample or has a different billed amount is refused, and so is a
   missing sheet.
-- The `cause` column is optional. A row that has nothing but a cause is skipped, like a blank one.
-  A sheet with two such columns is refused by `causes` and `errors` alone.
+- A row that has nothing but a cause is skipped, like a blank one. A sheet with two `cause` columns
+  is refused by `causes` and `errors` alone.
 - Causes lose the spaces around them, and are compared and shown with A to Z in lower case. The
   cause of a correct, unchecked or lost invoice is ignored, even if it's a bad split.
 - A split that repeats a name, or has an empty part as `tax=5.00;` does, is bad. `causes` refuses
@@ -62,18 +55,18 @@ None.
   and the cents still needed to reach the report's go one each to the largest fractions, by name on
   a tie. The report's estimate keeps about 15 digits, so in trillions that may not close the gap.
   The largest cause then takes what's left.
-- Causes are listed by estimate, largest first, and then by name in character order. While an
-  invoice is unchecked, or if the whole run was drawn, they have no estimates and go by amount.
+- Causes are listed by estimate, largest first, and then by name in character order. If they have no
+  estimates, they go by amount.
 - `errors` lists invoices in order of id, with each cause as it was entered. Its cells and headings
   lose the spaces around them, and all but its four amounts are marked for a spreadsheet as ids are.
-- `causes` and `errors` write no file, and refuse any audit that `report` would. `errors` also
-  refuses any run that `extend` would.
-- A lost credit is among the undercharges, under `(lost)`, and adds to the `Lost:` line's count.
+- `causes` and `errors` refuse any audit that `report` would. `errors` also refuses any run that
+  `extend` would.
+- A lost credit adds to the `Lost:` line's count.
 - If the whole run was drawn and some are lost, the report says how many couldn't be checked.
 - An audit or a sheet is never overwritten. An interrupted command may leave a sheet that the plan
-  doesn't count yet. While it's untouched, the same command reuses it, even if it's from before
-  sheets had a `cause` column, and one that would draw differently is refused. Once it has amounts
-  or `lost`, a report is refused until the plan counts it.
+  doesn't count yet. While it's untouched, the same command reuses it, even if it has no `cause`
+  column, and one that would draw differently is refused. Once it has amounts or `lost`, a
+  report is refused until the plan counts it.
 - A bound that the sample can't give is shown as n/a. If no error of a kind is found, only its upper
   bounds are shown. If the whole run is drawn, only the totals found are.
 - A lower bound on overcharges or undercharges isn't shown below what was found, unless the
